@@ -6,8 +6,12 @@ import keys
 import sql { Row }
 import server/auth
 import server/http { MaybeStaff, SignedIn, Staff }
+import server/row_ids
 import server/tables
 import server/verbs
+
+// Every row of a table, whoever owns it.
+pub type All<T> = sql.Writable<T, sql.Everyone>
 
 // ## Callers
 // A handler's first parameter says who may call it. `Staff` is an operator or an admin.
@@ -55,6 +59,24 @@ Accounts is tables.OfMember {
   member_column = "id"
 }
 
-pub fn accounts(admin: Admin) -> sql.Writable<Accounts, sql.Everyone> {
-  Accounts.whole().for_staff(admin.staff)
+pub fn accounts(admin: Admin) -> All<Accounts> { Accounts.whole().for_staff(admin.staff) }
+
+// ## Scenes
+
+pub type Scenes {}
+Scenes is tables.Unowned { name = "scene" }
+
+pub Scenes is row_ids.Table {
+  Key = Int
+  fn column() -> row_ids.Column { Scenes.whole().ids_in("id") }
 }
+
+pub type Pictures {}
+
+Pictures is tables.Unowned {
+  name = "picture"
+  fixed = ["taken_on", "cloud", "sharpness"]
+}
+
+pub fn scenes(staff: Staff<Text>) -> All<Scenes> { Scenes.whole().for_staff(staff) }
+pub fn pictures(staff: Staff<Text>) -> All<Pictures> { Pictures.whole().for_staff(staff) }

@@ -26,5 +26,24 @@ pub Migrations is db.Schema {
         insert into account (name, role) values ('admin', 'admin')
         """,
     ),
+    db.step(
+      "create_scene",
+      """
+        create table scene (
+          id bigserial primary key,
+          name text not null unique,
+          taken_on date not null,
+          unique (id, taken_on));
+        create table picture (
+          scene_id bigint not null,
+          tile text not null,
+          taken_on date not null,
+          cloud int not null check (cloud between 0 and 100),
+          sharpness int not null check (sharpness between 0 and 100),
+          primary key (scene_id, tile),
+          foreign key (scene_id, taken_on) references scene (id, taken_on));
+        create index picture_by_tile on picture (tile, taken_on)
+        """,
+    ),
   ]
 }

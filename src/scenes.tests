@@ -1,0 +1,40 @@
+import keys
+import server/scenarios
+import ./helpers { admin, scene_body, server_keys, sign_up, with_server }
+
+with scenarios
+with Keys, keys.KeyChecks = server_keys()
+
+test "an operator registers a scene once, and customers can't see it" {
+  with_server(() => {
+    (operator, ann) = (sign_up("olga", "operator"), sign_up("ann"))
+    body = scene_body("S1", "2027-03-01", [1, 2], cloud: 15)
+    expect ann.post("/scenes", body).status() == 403
+    id = operator.post("/scenes", body).int_at("id")
+    expect operator.post("/scenes", body).status() == 409
+    expect operator.get("/scenes").int_at("items.size") == 1
+
+    pictures = operator.get("/scenes/{id}/pictures")
+    expect pictures.text_at("items.1.tile") == "2,0" and pictures.int_at("items.1.cloud") == 15
+    expect ann.get("/scenes/{id}/pictures").status() == 403
+    expect operator.get("/scenes/99/pictures").status() == 404
+  })
+}
+
+test "a scene that can't be right is refused" {
+  with_server(() => {
+    for body in [
+      scene_body("future", "2027-03-02", [1]),
+      scene_body("year zero", "0000-01-01", [1]),
+      scene_body("empty", "2027-03-01", []),
+      scene_body("repeated", "2027-03-01", [1, 2]).replace("2,0", "01,0"),
+      scene_body("off the grid", "2027-03-01", [-1]),
+      scene_body("cloud", "2027-03-01", [1], cloud: 101),
+      scene_body("sharpness", "2027-03-01", [1], sharpness: -1),
+    ] {
+      expect admin().post("/scenes", body).status() == 400
+    }
+
+    expect admin().get("/scenes").int_at("items.size") == 0
+  })
+}
