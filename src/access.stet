@@ -9,6 +9,7 @@ import server/http { MaybeStaff, SignedIn, Staff }
 import server/row_ids
 import server/tables
 import server/verbs
+import ./tariff { Tariff }
 
 // Every row of a table, whoever owns it.
 pub type All<T> = sql.Writable<T, sql.Everyone>
@@ -80,3 +81,71 @@ Pictures is tables.Unowned {
 
 pub fn scenes(staff: Staff<Text>) -> All<Scenes> { Scenes.whole().for_staff(staff) }
 pub fn pictures(staff: Staff<Text>) -> All<Pictures> { Pictures.whole().for_staff(staff) }
+
+// ## The tariff
+
+pub type Tariffs {}
+
+Tariffs is tables.Unowned {
+  name = "tariff"
+  Public = Tariff
+}
+
+pub fn public_tariff() -> sql.Rows<Tariff> { Tariffs.readable() }
+pub fn editable_tariff(admin: Admin) -> All<Tariffs> { Tariffs.whole().for_staff(admin.staff) }
+
+// ## Orders
+// Staff see everyone's, and a customer only their own.
+
+pub type Orders {}
+
+Orders is tables.OfMember {
+  name = "customer_order"
+  member_column = "customer_id"
+}
+
+pub Orders is row_ids.Table {
+  Key = Int
+  fn column() -> row_ids.Column { Orders.whole().ids_in("id") }
+}
+
+pub type Lines {}
+
+Lines is tables.OfMember {
+  name = "line"
+  member_column = "customer_id"
+}
+
+pub type Slots {}
+
+Slots is tables.OfParent {
+  Parent = Lines
+  name = "slot"
+  parent_column = "line_id"
+}
+
+pub fn own_orders(user: MaybeStaff<Text>) -> sql.Writable<Orders> {
+  Orders.writable(user.caller.owner())
+}
+
+pub fn own_lines(user: MaybeStaff<Text>) -> sql.Writable<Lines> {
+  Lines.writable(user.caller.owner())
+}
+
+pub fn own_slots(user: MaybeStaff<Text>) -> sql.Writable<Slots, sql.Children> {
+  Slots.under(Lines.as_parents(user.caller.owner())).writable()
+}
+
+pub fn slots(staff: Staff<Text>) -> All<Slots> { Slots.whole(Lines.whole()).for_staff(staff) }
+
+fn visible<T: tables.OfMember>(user: MaybeStaff<Text>) -> sql.Rows<T> {
+  if user.staff is some(staff) { return T.whole().for_staff(staff).read_only() }
+  T.readable(user.caller.owner())
+}
+
+pub fn visible_orders(user: MaybeStaff<Text>) -> sql.Rows<Orders> { visible<Orders>(user) }
+pub fn visible_lines(user: MaybeStaff<Text>) -> sql.Rows<Lines> { visible<Lines>(user) }
+
+pub fn visible_slots(user: MaybeStaff<Text>) -> sql.Rows<Slots> {
+  if user.staff is some(staff) { slots(staff).read_only() } else { own_slots(user).read_only() }
+}

@@ -45,5 +45,47 @@ pub Migrations is db.Schema {
         create index picture_by_tile on picture (tile, taken_on)
         """,
     ),
+    db.step(
+      "create_tariff",
+      """
+        create table tariff (
+          is_only_row boolean primary key default true check (is_only_row),
+          tile_cents bigint not null)
+        """,
+    ),
+    db.step(
+      "create_order",
+      """
+        create table customer_order (
+          id bigserial primary key,
+          customer_id bigint not null references account,
+          reference text not null,
+          placed_at timestamptz not null,
+          unique (customer_id, id),
+          unique (customer_id, reference));
+        create index order_by_time on customer_order (customer_id, placed_at);
+        create table line (
+          id bigserial primary key,
+          customer_id bigint not null,
+          order_id bigint not null,
+          tile_cents bigint not null check (tile_cents >= 0),
+          first_day date not null,
+          last_day date not null check (last_day >= first_day),
+          max_cloud int not null,
+          min_sharpness int not null,
+          unique (customer_id, id),
+          foreign key (customer_id, order_id) references customer_order (customer_id, id));
+        create index line_by_order on line (order_id);
+        create table slot (
+          line_id bigint not null references line,
+          tile text not null,
+          state text not null default 'wanted',
+          scene_id bigint,
+          taken_on date,
+          primary key (line_id, tile),
+          foreign key (scene_id, taken_on) references scene (id, taken_on) match full,
+          check ((state = 'delivered') = (scene_id is not null)))
+        """,
+    ),
   ]
 }

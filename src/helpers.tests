@@ -3,7 +3,7 @@
 import json { Json }
 import keys { FakeKeys }
 import server/db { Schema }
-import server/scenarios { TestClient, as_user }
+import server/scenarios { TestClient, as_user, kill, start, wait }
 import server/test_db
 import ./database
 import ./main as server
@@ -15,7 +15,15 @@ pub fn server_keys() -> FakeKeys {
   FakeKeys.with_keys([("DATABASE_URL", "".bytes), ("ADMIN_TOKEN", admin_token.bytes)])
 }
 
-pub fn with_server(scene: fn()) { test_db.run(server.main, database.Migrations.steps, scene) }
+pub fn with_new_server(scene: fn()) { test_db.run(server.main, database.Migrations.steps, scene) }
+
+// Like `with_new_server`, once a tile costs 100 cents.
+pub fn with_server(scene: fn()) {
+  with_new_server(() => {
+    expect admin().put("/tariff", `{"tile_cents":100}`).status() == 200
+    scene()
+  })
+}
 
 fn with_token(name: Str, token: Str) -> TestClient {
   as_user(name).with_header("authorization", "Bearer {token}")
@@ -43,4 +51,36 @@ pub fn scene_body(
 ) -> Text {
   pictures = tiles(columns).map(tile => Picture { tile, cloud, sharpness })
   json.object().put("name", name).put("taken_on", taken_on).put("pictures", pictures).finish()
+}
+
+pub data Wanted {
+  first_day: Text = "2027-02-01",
+  last_day: Text = "2027-03-31",
+  max_cloud: Int = 20,
+  min_sharpness: Int = 50,
+}
+
+data NewLine is Json { tiles: List<Text>, terms: Wanted }
+
+pub fn order_body(
+  reference: Str,
+  columns: [Int],
+  terms: Wanted = Wanted {},
+  line_count: Size = 1,
+) -> Text {
+  lines = List.filled(line_count, NewLine { tiles: tiles(columns), terms })
+  json.object().put("reference", reference).put("lines", lines).finish()
+}
+
+// Orders one line, and returns its id.
+pub fn order_line(customer: TestClient, columns: [Int], terms: Wanted = Wanted {}) -> Int {
+  reference = "order {customer.get("/orders").int_at("items.size")}"
+  customer.post("/orders", order_body(reference, columns, terms)).int_at("lines.0.id")
+}
+
+// Time passes quickest while the server is off.
+pub fn pass_days(days: Int) {
+  kill()
+  wait(24h * days)
+  start([])
 }

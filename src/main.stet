@@ -11,11 +11,17 @@ import server/http
 import ./access { Role }
 import ./accounts
 import ./database
+import ./lines
+import ./orders
 import ./scenes
+import ./tariff
 
 fn add_routes(edit router: http.Router<Text>) {
   accounts.add_routes(edit router)
   scenes.add_routes(edit router)
+  tariff.add_routes(edit router)
+  orders.add_routes(edit router)
+  lines.add_routes(edit router)
   router.health("/healthz", () => true)
 }
 

@@ -1,0 +1,89 @@
+// How far each line has been filled. A line has a slot for each of its tiles.
+import error
+import json { Json }
+import sql { Row }
+import time { Date }
+import server/db { Tx }
+import server/http { MaybeStaff }
+import server/row_ids { Id }
+import server/verbs { Verbs }
+import ./access { Orders }
+import ./grid { Tile }
+import ./terms { Terms }
+
+pub fn add_routes(edit router: http.Router<Text>) {
+  router.query("GET /lines/:id", show_line)
+  router.query("GET /lines/:id/tiles", list_tiles)
+}
+
+type SlotState = wanted | delivered
+SlotState is Json
+SlotState is Row
+
+// How many of a line's slots are in each state.
+pub data Counts { wanted: Int, delivered: Int }
+Counts is Row
+
+pub type Status = open | expired | complete
+
+pub data Line {
+  id: Int,
+  order_id: Int,
+  terms: Terms,
+  tile_cents: Int,
+  status: Status,
+  tiles: Counts,
+}
+
+pub Line is Json
+
+data LineRow is Row { id: Int, order_id: Int, terms: Terms, tile_cents: Int, tiles: Counts }
+
+fn LineRow.status(self, today: Date) -> Status {
+  if @tiles.wanted == 0 { return :complete }
+  if today <= @terms.last_day { :open } else { :expired }
+}
+
+fn LineRow.view(self) -> Line {
+  status = @status(time.date(Clock.now()))
+  Line {
+    id: @id,
+    order_id: @order_id,
+    terms: @terms,
+    tile_cents: @tile_cents,
+    status,
+    tiles: @tiles,
+  }
+}
+
+fn counted_lines(user: MaybeStaff<Text>) -> sql.Rows<LineRow> {
+  """
+    select line.*, counts.* from {access.visible_lines(user)} line, lateral (
+      select count(*) filter (where slot.state = 'wanted') as wanted,
+        count(*) filter (where slot.state = 'delivered') as delivered
+      from {access.visible_slots(user)} slot where slot.line_id = line.id) counts
+    """
+}
+
+pub fn of_order(user: MaybeStaff<Text>, edit tx: Tx, order_id: Id<Orders>) -> List<Line> {
+  tx.all<LineRow>(
+    "select * from {counted_lines(user)} line where order_id = {order_id} order by id"
+  ).map(line => line.view())
+}
+
+fn show_line(user: MaybeStaff<Text>, edit tx: Tx, id: Int) -> Line {
+  error.found(tx.find<LineRow>(counted_lines(user), id)).view()
+}
+
+data SlotView is Json, Row { tile: Tile, state: SlotState, scene_id: Int?, taken_on: Date? }
+data Tiles is Json { items: List<SlotView> }
+
+fn list_tiles(user: MaybeStaff<Text>, edit tx: Tx, id: Int) -> Tiles {
+  items = tx.all<SlotView>(
+    "select * from {access.visible_slots(user)} where line_id = {id} order by tile"
+  )
+
+  // Every line has a tile, so this one doesn't exist or is someone else's.
+  if items.is_empty() { fail error.not_found() }
+  Tiles { items }
+}

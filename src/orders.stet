@@ -1,0 +1,106 @@
+// Customers place orders. Each line of an order is an area, with its own terms.
+import error
+import json { Json }
+import sql { Row }
+import server/db { Page, Tx }
+import server/http { Created, MaybeStaff }
+import server/owned
+import server/row
+import server/row_ids { Id }
+import server/verbs { Verbs }
+import ./access { Orders }
+import ./grid { Tile }
+import ./lines { Line }
+import ./tariff { Tariff }
+import ./terms { Terms }
+
+pub fn add_routes(edit router: http.Router<Text>) {
+  router.with(http.Options { max_body: 2 << 20 }, large => large.change("POST /orders", place))
+  router.read("GET /orders", list_orders)
+  router.query("GET /orders/:id", show_order)
+}
+
+const max_tiles = 2_500
+const max_lines = 20
+const max_lines_per_day = 1_000
+
+type Area = List<Tile> where 1 <= it.size <= max_tiles
+data NewLine is Json { tiles: Area, terms: Terms }
+
+type Reference = Text where 1 <= it.char_count() <= 100
+type NewLines = List<NewLine> where 1 <= it.size <= max_lines
+data NewOrder is Json { reference: Reference, lines: NewLines }
+
+data Order is Json, Row { id: Id<Orders>, customer_id: Int, reference: Text, placed_at: Moment }
+data OrderWithLines is Json { order: Order, lines: List<Line> }
+
+fn place(user: MaybeStaff<Text>, edit tx: Tx, new: NewOrder) -> Created<OrderWithLines> {
+  for line in new.lines { line.validate() }
+  check_quota(user, edit tx, new.lines.size)
+  prices = tariff.current(edit tx) else fail error.conflict("No prices are set.", code: "no_tariff")
+
+  order = tx.execute_one<Order>("""
+    insert into {access.own_orders(user)} (reference, placed_at)
+    values ({new.reference}, {Clock.now()})
+    on conflict (customer_id, reference) do nothing returning *
+    """)
+    else fail error.conflict("You have an order with that reference.", code: "reference_taken")
+
+  for line in new.lines { add_line(user, edit tx, order.id, line, prices) }
+  Created(with_lines(user, edit tx, order))
+}
+
+fn NewLine.validate(self) {
+  if @terms.last_day < @terms.first_day {
+    fail error.bad_request("A line's last day is before its first.", code: "empty_dates")
+  }
+
+  if Set.of(@tiles).size < @tiles.size {
+    fail error.bad_request("A line has the same tile twice.", code: "repeated_tile")
+  }
+}
+
+fn check_quota(user: MaybeStaff<Text>, edit tx: Tx, added: Size) {
+  recent = row.required(tx.one<Int>("""
+    select count(*) from {access.own_orders(user)} placed
+    join {access.own_lines(user)} line on line.order_id = placed.id
+    where placed.placed_at > {Clock.now() - 24h}
+    """))
+  if recent > max_lines_per_day - added { fail error.new(429, code: "daily_quota") }
+}
+
+data NewSlot is Row { tile: Tile }
+
+fn add_line(
+  user: MaybeStaff<Text>,
+  edit tx: Tx,
+  order_id: Id<Orders>,
+  line: NewLine,
+  prices: Tariff,
+) {
+  wanted = line.terms
+  line_id = row.required(tx.execute_one<Int>("""
+    insert into {access.own_lines(user)}
+      (order_id, tile_cents, first_day, last_day, max_cloud, min_sharpness)
+    values ({order_id}, {prices.tile_cents}, {wanted.first_day}, {wanted.last_day},
+      {wanted.max_cloud}, {wanted.min_sharpness})
+    returning id
+    """))
+  _ = tx.insert_all(
+    access.own_slots(user).under_parent(line_id),
+    line.tiles.map(tile => NewSlot { tile }),
+  )
+}
+
+fn list_orders(user: MaybeStaff<Text>, paging: owned.Wanted<100>) -> Page<Order> {
+  db.page<Order>(access.visible_orders(user), "id", paging.page())
+}
+
+fn show_order(user: MaybeStaff<Text>, edit tx: Tx, id: Int) -> OrderWithLines {
+  order = error.found(tx.find<Order>(access.visible_orders(user), id))
+  with_lines(user, edit tx, order)
+}
+
+fn with_lines(user: MaybeStaff<Text>, edit tx: Tx, order: Order) -> OrderWithLines {
+  OrderWithLines { order, lines: lines.of_order(user, edit tx, order.id) }
+}

@@ -1,0 +1,76 @@
+import keys
+import tasks
+import server/scenarios
+import ./helpers { Wanted, admin, order_body, order_line, server_keys, sign_up, with_server }
+
+with scenarios
+with Keys, keys.KeyChecks = server_keys()
+
+test "staff see every order, and a customer only their own" {
+  with_server(() => {
+    (ann, bo) = (sign_up("ann"), sign_up("bo"))
+    placed = ann.post("/orders", order_body("farm", [1, 2, 3], line_count: 2))
+    expect placed.status() == 201 and placed.int_at("lines.size") == 2
+    expect placed.text_at("lines.1.status") == "open" and placed.int_at("lines.1.tiles.wanted") == 3
+    for path in ["/orders/1", "/lines/2", "/lines/2/tiles"] {
+      expect ann.get(path).status() == 200 and admin().get(path).body == ann.get(path).body
+      expect bo.get(path).status() == 404
+    }
+
+    expect bo.get("/orders").int_at("items.size") == 0
+  })
+}
+
+test "ordering needs a tariff, and a line keeps its price" {
+  helpers.with_new_server(() => {
+    ann = sign_up("ann")
+    expect ann.post("/orders", order_body("early", [1])).status() == 409
+    expect sign_up("olga", "operator").put("/tariff", `{"tile_cents":1}`).status() == 403
+    _ = admin().put("/tariff", `{"tile_cents":70}`)
+    line = order_line(ann, [1])
+    _ = admin().put("/tariff", `{"tile_cents":90}`)
+    expect ann.get("/tariff").int_at("tile_cents") == 90
+    expect ann.get("/lines/{line}").int_at("tile_cents") == 70
+  })
+}
+
+test "an order that's sent twice at once is placed once" {
+  with_server(() => {
+    ann = sign_up("ann")
+    statuses = tasks.map_index(2, _ => ann.post("/orders", order_body("farm", [1])).status())
+    expect statuses.sorted() == [201, 409]
+    expect sign_up("bo").post("/orders", order_body("farm", [1])).status() == 201
+  })
+}
+
+test "an order that can't be right is refused" {
+  with_server(() => {
+    ann = sign_up("ann")
+    for body in [
+      order_body("no lines", [1], line_count: 0),
+      order_body("no tiles", []),
+      order_body("repeated", [1, 2, 1]),
+      order_body("backward", [1], Wanted { last_day: "2027-01-31" }),
+      order_body("cloud", [1], Wanted { max_cloud: 101 }),
+    ] {
+      expect ann.post("/orders", body).status() == 400
+    }
+
+    expect ann.get("/orders").int_at("items.size") == 0
+  })
+}
+
+test "a customer can order 1,000 lines a day" {
+  set_time_limit(120s)
+  with_server(() => {
+    ann = sign_up("ann")
+    for n in 0..50 {
+      expect ann.post("/orders", order_body("{n}", [1], line_count: 20)).status() == 201
+    }
+
+    expect ann.post("/orders", order_body("more", [1])).status() == 429
+    expect sign_up("bo").post("/orders", order_body("more", [1])).status() == 201
+    helpers.pass_days(1)
+    expect ann.post("/orders", order_body("more", [1])).status() == 201
+  })
+}

@@ -1,0 +1,11 @@
+// What a customer asks of a line's pictures.
+import json { Json }
+import sql { Row }
+import time { Date }
+import ./grid { Cloud, Sharpness }
+
+// Every limit is inclusive.
+pub data Terms { first_day: Date, last_day: Date, max_cloud: Cloud, min_sharpness: Sharpness }
+
+pub Terms is Json
+pub Terms is Row
