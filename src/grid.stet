@@ -1,4 +1,6 @@
 // The grid's tiles, and the measures of a picture of one.
+import sql { Row }
+import time { Date }
 
 pub type Coordinate = Int where 0 <= it <= 999_999_999
 
@@ -25,6 +27,10 @@ pub type Cloud = Int where 0 <= it <= 100
 
 // The operators' score for a picture. Higher is sharper.
 pub type Sharpness = Int where 0 <= it <= 100
+
+// One scene's picture of one tile.
+pub data Picture { scene_id: Int, taken_on: Date, cloud: Cloud, sharpness: Sharpness }
+pub Picture is Row
 
 test "a tile reads back" (tile: Tile) { expect Tile.read("{tile}") == tile }
 
