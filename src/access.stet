@@ -149,3 +149,55 @@ pub fn visible_lines(user: MaybeStaff<Text>) -> sql.Rows<Lines> { visible<Lines>
 pub fn visible_slots(user: MaybeStaff<Text>) -> sql.Rows<Slots> {
   if user.staff is some(staff) { slots(staff).read_only() } else { own_slots(user).read_only() }
 }
+
+// ## Deliveries
+
+pub type Runs {}
+Runs is tables.Unowned { name = "run" }
+
+pub type Notes {}
+
+Notes is tables.OfMember {
+  name = "note"
+  member_column = "customer_id"
+}
+
+pub type Deliveries {}
+
+Deliveries is tables.OfParent {
+  Parent = Lines
+  name = "delivery"
+  parent_column = "line_id"
+}
+
+pub fn runs(staff: Staff<Text>) -> All<Runs> { Runs.whole().for_staff(staff) }
+pub fn visible_notes(user: MaybeStaff<Text>) -> sql.Rows<Notes> { visible<Notes>(user) }
+
+pub fn visible_deliveries(user: MaybeStaff<Text>) -> sql.Rows<Deliveries> {
+  if user.staff is some(staff) {
+    return Deliveries.whole(Lines.whole()).for_staff(staff).read_only()
+  }
+
+  Deliveries.under(Lines.as_parents(user.caller.owner())).readable()
+}
+
+pub data RunTables {
+  runs: All<Runs>,
+  pictures: All<Pictures>,
+  lines: All<Lines>,
+  slots: All<Slots>,
+  notes: All<Notes>,
+  deliveries: All<Deliveries>,
+}
+
+// Everyone's rows, with no caller. package.stet lets only a run's modules call this.
+pub fn for_run() -> RunTables {
+  RunTables {
+    runs: Runs.whole().shared(),
+    pictures: Pictures.whole().shared(),
+    lines: Lines.whole().shared(),
+    slots: Slots.whole(Lines.whole()).shared(),
+    notes: Notes.whole().shared(),
+    deliveries: Deliveries.whole(Lines.whole()).shared(),
+  }
+}

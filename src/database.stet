@@ -1,5 +1,6 @@
 // The tables. `stet test` checks every statement in the program against them.
 import server/db
+import server/db_rules
 import server/idempotency_sql
 import server/jobs_sql
 
@@ -86,6 +87,59 @@ pub Migrations is db.Schema {
           foreign key (scene_id, taken_on) references scene (id, taken_on) match full,
           check ((state = 'delivered') = (scene_id is not null)))
         """,
+    ),
+    db.step(
+      "create_note",
+      """
+        create table run (
+          id bigserial primary key,
+          started_at timestamptz not null,
+          finished_at timestamptz,
+          failed_lines bigint[] not null default array[]::bigint[]);
+        create table note (
+          id bigserial primary key,
+          customer_id bigint not null,
+          line_id bigint not null,
+          run_id bigint not null references run,
+          issued_at timestamptz not null,
+          cents bigint not null,
+          unique (line_id, id),
+          foreign key (customer_id, line_id) references line (customer_id, id));
+        create index note_by_customer on note (customer_id, id);
+        create index note_by_run on note (run_id, id);
+        create table delivery (
+          note_id bigint not null,
+          line_id bigint not null,
+          tile text not null,
+          scene_id bigint not null,
+          taken_on date not null,
+          cloud int not null,
+          sharpness int not null,
+          kind text not null,
+          cents bigint not null,
+          primary key (note_id, tile),
+          foreign key (line_id, note_id) references note (line_id, id),
+          foreign key (line_id, tile) references slot,
+          foreign key (scene_id, tile) references picture,
+          constraint only_first_is_billed check (kind = 'first' or cents = 0));
+        create unique index billed_once on delivery (line_id, tile) where kind = 'first'
+        """,
+    ),
+    db_rules.on_insert(
+      "delivery_meets_limits",
+      "delivery",
+      """
+        exists (
+          select 1 from line, picture
+          where line.id = new.line_id and picture.scene_id = new.scene_id and picture.tile = new.tile
+            and picture.taken_on between line.first_day and line.last_day
+            and picture.cloud <= line.max_cloud and picture.sharpness >= line.min_sharpness)
+        """,
+    ),
+    db_rules.on_insert(
+      "note_adds_up",
+      "note",
+      "new.cents = (select sum(cents) from delivery where note_id = new.id)",
     ),
   ]
 }

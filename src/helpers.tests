@@ -3,7 +3,7 @@
 import json { Json }
 import keys { FakeKeys }
 import server/db { Schema }
-import server/scenarios { TestClient, as_user, kill, start, wait }
+import server/scenarios { TestClient, as_user, becomes_true, kill, start, wait }
 import server/test_db
 import ./database
 import ./main as server
@@ -83,4 +83,33 @@ pub fn pass_days(days: Int) {
   kill()
   wait(24h * days)
   start([])
+}
+
+// Registers a scene. Their ids count from 1.
+pub fn add_scene(taken_on: Str, columns: [Int], cloud: Int = 0, sharpness: Int = 90) {
+  name = "scene {admin().get("/scenes").int_at("items.size")}"
+  expect admin().post("/scenes", scene_body(name, taken_on, columns, cloud, sharpness)).status()
+    == 201
+}
+
+pub fn await_run(id: Int) {
+  expect becomes_true(30m, () => admin().get("/runs/{id}").contains("finished_at"))
+  expect admin().get("/runs/{id}").int_at("failed_lines.size") == 0
+}
+
+pub fn run() { await_run(admin().post("/runs", "").int_at("id")) }
+
+// Returns the scene that the line holds for each tile, as in "1 - 2".
+pub fn held(line: Int) -> Text {
+  reply = json.parse(admin().get("/lines/{line}/tiles").body)
+  reply.at("items")
+    .items()
+    .map(slot => slot.at("scene_id").as_int().map(id => "{id}") else "-")
+    .join(" ")
+}
+
+// Returns what each of the customer's delivery notes cost.
+pub fn charges(customer: TestClient) -> List<Int> {
+  notes = customer.get("/notes")
+  List.filled_by(notes.int_at("items.size"), i => notes.int_at("items.{i}.cents"))
 }

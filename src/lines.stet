@@ -16,9 +16,9 @@ pub fn add_routes(edit router: http.Router<Text>) {
   router.query("GET /lines/:id/tiles", list_tiles)
 }
 
-type SlotState = wanted | delivered
+pub type SlotState = wanted | delivered
 SlotState is Json
-SlotState is Row
+pub SlotState is Row
 
 // How many of a line's slots are in each state.
 pub data Counts { wanted: Int, delivered: Int }

@@ -12,7 +12,9 @@ import ./access { Role }
 import ./accounts
 import ./database
 import ./lines
+import ./notes
 import ./orders
+import ./runs
 import ./scenes
 import ./tariff
 
@@ -22,6 +24,8 @@ fn add_routes(edit router: http.Router<Text>) {
   tariff.add_routes(edit router)
   orders.add_routes(edit router)
   lines.add_routes(edit router)
+  runs.add_routes(edit router)
+  notes.add_routes(edit router)
   router.health("/healthz", () => true)
 }
 

@@ -6,7 +6,7 @@ import ./cover
 import ./grid { Picture, Tile }
 import ./terms { Terms }
 
-pub data Line { terms: Terms, tile_cents: Size }
+pub data Line { customer_id: Int, terms: Terms, tile_cents: Size }
 pub Line is Row
 
 // A delivered tile has the day on which its picture was taken. A reopened one has been paid for.

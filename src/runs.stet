@@ -1,0 +1,91 @@
+// A run fills every open line that it can. An operator starts one once the night's scenes are all
+// registered, so that it can choose among them.
+import error
+import json { Json }
+import sql { Row }
+import tasks
+import server/db { Tx }
+import server/http { Accepted, Staff }
+import server/jobs
+import server/jobs_sql
+import server/row
+import server/verbs { Verbs }
+import ./access
+import ./filling
+
+pub fn add_routes(edit router: http.Router<Text>) {
+  router.change("POST /runs", start_run)
+  router.query("GET /runs/:id", show_run)
+  router.background(work)
+}
+
+data Run is Json, Row { id: Int, started_at: Moment, finished_at: Moment?, failed_lines: List<Int> }
+
+data Queued { run_id: Int }
+Queued is Json { is_saved = true }
+
+data Queue {}
+
+Queue is jobs_sql.Queue<Text> {
+  name = "runs"
+  Value = Queued
+}
+
+fn start_run(staff: Staff<Text>, edit tx: Tx) -> Accepted<Run> {
+  run = row.required(
+    tx.execute_one<Run>(
+      "insert into {access.runs(staff)} (started_at) values ({Clock.now()}) returning *"
+    )
+  )
+
+  // Runs take turns, across all copies of the server, so that lines are filled in order.
+  Queue {}.add(edit tx, "operators", Queued { run_id: run.id }, line: "runs")
+  Accepted(run)
+}
+
+fn show_run(staff: Staff<Text>, edit tx: Tx, id: Int) -> Run {
+  error.found(tx.find<Run>(access.runs(staff), id))
+}
+
+// A run takes as long as there are lines, so the limits are on each line.
+const run_options = jobs.Options {
+  give_up: :not_ever,
+  try_timeout: forever,
+  limits: tasks.Limits {},
+}
+
+const line_limits = tasks.Limits { cpu: :total(1m), memory: 2 << 30 }
+
+fn work() { Queue {}.run(:exact, fill_lines, finish, run_options) }
+
+// Each line has a transaction of its own. Returns those that failed, so that one bad line doesn't
+// hold up the rest.
+fn fill_lines(_: Text, job: jobs.Job<Queued>) -> List<Int> {
+  run_id = job.value.run_id
+  var failed = List<Int>()
+  for line_id in filling.lines_to_fill() {
+    tasks.isolated(
+      limits: line_limits,
+      () => db.transaction(tx => filling.fill_line(edit tx, run_id, line_id)),
+    ) catch e {
+      // If the database is down or busy, the whole run is tried again, so that the line keeps its
+      // turn. That stops after a few tries, in case the line itself is the cause.
+      if e is error.Error(failure) and failure.status == 503 and job.earlier_tries < 5 {
+        fail failure
+      }
+
+      Log.line("run {run_id} couldn't fill line {line_id}: {e}")
+      failed.push(line_id)
+    }
+  }
+
+  failed
+}
+
+fn finish(_: Text, edit tx: Tx, queued: Queued, failed_lines: List<Int>) {
+  tx.must_change("""
+    update {access.for_run().runs}
+    set finished_at = {Clock.now()}, failed_lines = {failed_lines}::bigint[]
+    where id = {queued.run_id}
+    """)
+}

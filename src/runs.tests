@@ -1,0 +1,77 @@
+import keys
+import server/scenarios
+import ./helpers {
+  add_scene, admin, await_run, charges, held, order_line, server_keys, sign_up, with_server,
+}
+
+with scenarios
+with Keys, keys.KeyChecks = server_keys()
+
+test "an area is filled over several nights, and only new usable ground is billed" {
+  with_server(() => {
+    ann = sign_up("ann")
+    line = order_line(ann, [1, 2, 3, 4])
+    add_scene("2027-02-10", [1])
+    add_scene("2027-02-01", [0, 1, 2], cloud: 20, sharpness: 50)
+    add_scene("2027-02-10", [3, 4], cloud: 21)
+    add_scene("2027-02-10", [3, 4], sharpness: 49)
+    add_scene("2027-01-31", [3, 4])
+    helpers.run()
+    expect held(line) == "2 2 - -" and charges(ann) == [200]
+
+    note = ann.get("/notes/1")
+    expect note.int_at("deliveries.size") == 2 and note.text_at("deliveries.1.tile") == "2,0"
+    expect note.int_at("deliveries.1.picture.cloud") == 20
+      and note.int_at("deliveries.1.cents") == 100
+
+    helpers.run()
+    expect charges(ann) == [200]
+
+    add_scene("2027-03-01", [1, 2, 3])
+    add_scene("2027-03-01", [4])
+    helpers.run()
+    expect held(line) == "2 2 6 7" and charges(ann) == [200, 200]
+    expect ann.get("/lines/{line}").text_at("status") == "complete"
+    expect admin().get("/notes?run_id=3").int_at("items.size") == 1
+  })
+}
+
+test "one scene fills several lines, and each customer sees only their own notes" {
+  with_server(() => {
+    (ann, bo) = (sign_up("ann"), sign_up("bo"))
+    for customer in [ann, ann, bo] { _ = order_line(customer, [1]) }
+    add_scene("2027-03-01", [1])
+    expect ann.post("/runs", "").status() == 403
+    helpers.run()
+    expect charges(ann) == [100, 100] and charges(bo) == [100]
+    expect ann.get("/notes?line_id=2").int_at("items.size") == 1
+    expect bo.get("/notes/1").status() == 404
+  })
+}
+
+test "runs that are started at once bill a tile once" {
+  with_server(() => {
+    ann = sign_up("ann")
+    _ = order_line(ann, [1, 2])
+    add_scene("2027-03-01", [1, 2])
+    for id in tasks.map_index(3, _ => admin().post("/runs", "").int_at("id")) { await_run(id) }
+    expect charges(ann) == [200]
+  })
+}
+
+test "a run finishes, and bills each tile once, whatever fails" {
+  set_time_limit(5m)
+  with_server(() => {
+    ann = sign_up("ann")
+    (first, second) = (order_line(ann, [1, 2]), order_line(ann, [2]))
+    add_scene("2027-03-01", [1, 2])
+    operator = admin().with_header("idempotency-key", "tonight")
+    simulate(() => {
+      _ = operator.post("/runs", "")
+      scenarios.wait(1s)
+    })
+
+    await_run(operator.post("/runs", "").int_at("id"))
+    expect held(first) == "1 1" and held(second) == "1" and charges(ann) == [200, 100]
+  })
+}
