@@ -141,5 +141,22 @@ pub Migrations is db.Schema {
       "note",
       "new.cents = (select sum(cents) from delivery where note_id = new.id)",
     ),
+    db.step(
+      "add_spread",
+      """
+        alter table line add max_spread_days int check (max_spread_days >= 0);
+        alter table slot
+          add is_open boolean not null generated always as (state in ('wanted', 'reopened')) stored;
+        create index open_slot on slot (line_id, tile) where is_open
+        """,
+    ),
+    db_rules.always(
+      "line_keeps_spread",
+      "line",
+      """
+        max_spread_days is null or max_spread_days >=
+          (select coalesce(max(taken_on) - min(taken_on), 0) from slot where line_id = line.id)
+        """,
+    ),
   ]
 }

@@ -8,21 +8,21 @@ import ./grid { Picture, Tile }
 import ./lines { SlotState }
 import ./planner { Delivery, Slot }
 
-data Candidate is Row { line_id: Int, tile: Tile, state: SlotState, picture: Picture }
+data Candidate is Row { line_id: Int, tile: Tile, is_open: Bool, picture: Picture }
 
 // The pictures that might do for each slot. The planner applies the line's limits itself, and
 // they're only here so that a run doesn't load the same cloudy pictures every night.
 fn candidates() -> sql.Rows<Candidate> {
   all = access.for_run()
   """
-    select slot.line_id, slot.tile, slot.state,
+    select slot.line_id, slot.tile, slot.is_open,
       picture.scene_id, picture.taken_on, picture.cloud, picture.sharpness
     from {all.lines} line
     join {all.slots} slot on slot.line_id = line.id
     join {all.pictures} picture on picture.tile = slot.tile
     where picture.taken_on between line.first_day and line.last_day
       and picture.cloud <= line.max_cloud and picture.sharpness >= line.min_sharpness
-      and slot.state = 'wanted'
+      and (slot.is_open or (slot.state = 'delivered' and line.max_spread_days is not null))
     """
 }
 
@@ -30,7 +30,9 @@ fn candidates() -> sql.Rows<Candidate> {
 pub fn lines_to_fill() -> List<Int> {
   db.all<Int>("""
     select id from {access.for_run().lines} line
-    where exists (select 1 from {candidates()} candidate where candidate.line_id = line.id)
+    where exists (
+      select 1 from {candidates()} candidate
+      where candidate.line_id = line.id and candidate.is_open)
     order by id
     """)
 }

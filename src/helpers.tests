@@ -58,6 +58,7 @@ pub data Wanted {
   last_day: Text = "2027-03-31",
   max_cloud: Int = 20,
   min_sharpness: Int = 50,
+  max_spread_days: Int? = none,
 }
 
 data NewLine is Json { tiles: List<Text>, terms: Wanted }

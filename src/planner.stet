@@ -5,6 +5,7 @@ import time { Date }
 import ./cover
 import ./grid { Picture, Tile }
 import ./terms { Terms }
+import ./windows { Choices, Window }
 
 pub data Line { customer_id: Int, terms: Terms, tile_cents: Size }
 pub Line is Row
@@ -15,7 +16,8 @@ pub type State = wanted | delivered(Date) | reopened
 // One of a line's tiles, and the pictures that there are of it.
 pub data Slot { tile: Tile, state: State, pictures: List<Picture> }
 
-pub type Kind = first | replacement
+// A replacement follows a complaint. A retake keeps the line's dates close enough together.
+pub type Kind = first | replacement | retake
 pub Kind is Json
 pub Kind is Row
 
@@ -45,29 +47,84 @@ pub fn plan(line: Line, slots: [Slot]) -> List<Delivery?> {
     }
   }
 
-  // No tile is left waiting if there's a picture that would do.
-  claim every i, slot in slots {
-    if slot.state is not :delivered(_)
-        and slot.pictures.any(picture => line.terms.accepts(picture)) {
-      result[i] is not none
+  // Any delivery leaves all of the line's pictures, old and new, within its spread.
+  claim if line.terms.max_spread_days is some(spread) and result.any(sent => sent is not none) {
+    every i, one in slots {
+      every j, other in slots {
+        if day_held(one, result[i]) is some(a) and day_held(other, result[j]) is some(b) {
+          b.day_number() - a.day_number() <= spread
+        }
+      }
     }
   }
 
-  ranks = cover.rank_scenes(slots.map(slot => options(line, slot)))
-  slots.map(slot => deliver(line, slot, ranks))
+  // With no spread, a tile is delivered exactly when it's missing and there's a picture that would
+  // do.
+  claim if line.terms.max_spread_days is none {
+    every i, slot in slots {
+      (result[i] is not none)
+        == (slot.state is not :delivered(_) and slot.pictures.any(picture => line.accepts(picture)))
+    }
+  }
+
+  spread = line.terms.max_spread_days else return deliver_all(line, slots, none)
+  choices = slots.map(slot => Choices {
+    held: slot.held(),
+    pictures: slot.pictures.filter(picture => line.accepts(picture)),
+  })
+
+  ranked = windows.best_first(choices, spread)
+  window = ranked.first_where(one => slots.all(slot => survives(line, slot, one)))
+    else return List.filled(slots.size, none)
+  deliver_all(line, slots, window)
 }
 
-// Returns the pictures that could be delivered for the slot now.
-fn options(line: Line, slot: Slot) -> List<Picture> {
-  if slot.state is :delivered(_) { return [] }
-  slot.pictures.filter(picture => line.terms.accepts(picture))
+// The day of the picture that the customer has for a slot, once `sent` is delivered.
+spec fn day_held(slot: Slot, sent: Delivery?) -> Date? {
+  if sent is some(delivery) { return delivery.picture.taken_on }
+  if slot.state is :delivered(day) { day } else { none }
 }
 
-fn deliver(line: Line, slot: Slot, ranks: Map<Int, Int>) -> Delivery? {
+fn Slot.held(self) -> Date? {
+  if @state is :delivered(day) { day } else { none }
+}
+
+fn Line.accepts(self, picture: Picture) -> Bool { @terms.accepts(picture) }
+
+// A line may only move to a window in which each delivered tile can be kept or retaken.
+fn survives(line: Line, slot: Slot, window: Window) -> Bool {
+  day = slot.held() else return true
+  window.has(day)
+    or slot.pictures.any(picture => window.has(picture.taken_on) and line.accepts(picture))
+}
+
+fn deliver_all(line: Line, slots: [Slot], window: Window?) -> List<Delivery?> {
+  claim result.size == slots.size
+  claim if window is some(days) {
+    every i, slot in slots {
+      if survives(line, slot, days) and day_held(slot, result[i]) is some(day) { days.has(day) }
+    }
+  }
+
+  ranks = cover.rank_scenes(slots.map(slot => options(line, slot, window)))
+  slots.map(slot => deliver(line, slot, window, ranks))
+}
+
+fn is_inside(day: Date, window: Window?) -> Bool { (window else return true).has(day) }
+
+// Returns the pictures that could be delivered for the slot, or none if it keeps the one it has.
+fn options(line: Line, slot: Slot, window: Window?) -> List<Picture> {
+  if slot.held() is some(day) and is_inside(day, window) { return [] }
+  slot.pictures.filter(picture => is_inside(picture.taken_on, window) and line.accepts(picture))
+}
+
+fn deliver(line: Line, slot: Slot, window: Window?, ranks: Map<Int, Int>) -> Delivery? {
   // Scenes that weren't chosen come after all that were.
-  picture = try options(line, slot).min_by(option => ranks.get(option.scene_id) else ranks.size)
+  picture =
+    try options(line, slot, window).min_by(option => ranks.get(option.scene_id) else ranks.size)
   match slot.state {
     :wanted => Delivery { tile: slot.tile, picture, kind: :first, cents: line.tile_cents }
-    :delivered(_) | :reopened => Delivery { tile: slot.tile, picture, kind: :replacement, cents: 0 }
+    :reopened => Delivery { tile: slot.tile, picture, kind: :replacement, cents: 0 }
+    :delivered(_) => Delivery { tile: slot.tile, picture, kind: :retake, cents: 0 }
   }
 }

@@ -1,4 +1,5 @@
 import ./grid { Cloud, Coordinate, Sharpness }
+import ./terms { Days }
 
 fn march(day: Int) -> Date { Date.of(2027, 3, day) else panic("that's a day in March") }
 
@@ -74,6 +75,30 @@ test "only new ground is billed" {
   expect sent.map(one => one?.cents) == [some(100), none, some(0)]
 }
 
+fn within(days: Days) -> Terms { Terms { ..usual, max_spread_days: days } }
+
+test "a spread takes the dates that cover the most, and then the largest scene" {
+  scenes = [
+    Scene { columns: [0, 1, 2], day: 5 },
+    Scene { columns: [0, 1], day: 10 },
+    Scene { columns: [2, 3], day: 12 },
+  ]
+  expect chosen(wanted(4), scenes, within(2)) == "1 1 2 2"
+  expect chosen(wanted(4), scenes, within(1)) == "0 0 0 -"
+  expect chosen(
+    wanted(4),
+    [Scene { columns: [0, 1, 2, 3], day: 5 }, scenes[1], scenes[2]],
+    within(2),
+  ) == "0 0 0 0"
+}
+
+test "a line only moves to new dates if it loses no tile and gains one" {
+  states: List<State> = [:delivered(march(3)), :wanted, :wanted]
+  expect chosen(states, [Scene { columns: [1, 2] }], within(2)) == "- - -"
+  expect chosen(states, [Scene { columns: [0] }], within(2)) == "- - -"
+  expect chosen(states, [Scene { columns: [0, 1] }], within(2)) == "0 0 -"
+}
+
 // These have few values, on both sides of the limits, so that scenes often overlap and tie.
 type FewDays = Int where 1 <= it <= 7
 type FewClouds = Int where 18 <= it <= 21
@@ -100,4 +125,51 @@ test "the choice of scenes agrees with counting afresh at each step" (sketches: 
   }
 
   expect chosen(wanted(5), scenes) == model.join(" ")
+}
+
+type FewSpreads = Int where 0 <= it <= 3
+
+// Tries every window, and returns the most tiles that one covers, and how many it can then leave
+// alone.
+fn best_outcome(held: [Int?], scenes: [Scene], spread: Int) -> (Int, Int) {
+  var best = (0, 0)
+  for start in 0..=7 {
+    usable =
+      scenes.filter(scene => max(start, 2) <= scene.day <= start + spread and scene.cloud <= 20)
+    var covered = 0, kept = 0, lost = 0
+    for x, day in held {
+      if day is some(taken) and start <= taken <= start + spread {
+        covered += 1
+        kept += 1
+      } else if usable.any(scene => scene.columns.has(x)) {
+        covered += 1
+      } else if day is not none {
+        lost += 1
+      }
+    }
+
+    if lost == 0 and (covered, kept) > best { best = (covered, kept) }
+  }
+
+  best
+}
+
+test "each night covers as much as any window could, with the fewest retakes" (
+  nights: List<List<Sketch>>,
+  spread: FewSpreads,
+) {
+  var scenes = List<Scene>(), states = wanted(5), paid = 0
+  for night in nights {
+    scenes += night.map(sketch => sketch.scene())
+    held = states.map(state => if state is :delivered(date) { some(Int(date.day)) } else { none })
+    deliveries = planned(states, scenes, within(spread)).filter_map(sent => sent)
+    for sent in deliveries {
+      states[sent.tile.x] = :delivered(sent.picture.taken_on)
+      paid += sent.cents
+    }
+
+    covered = states.count(state => state is :delivered(_))
+    expect (covered, covered - deliveries.size) == best_outcome(held, scenes, spread)
+    expect paid == 100 * covered
+  }
 }

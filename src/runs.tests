@@ -1,7 +1,7 @@
 import keys
 import server/scenarios
 import ./helpers {
-  add_scene, admin, await_run, charges, held, order_line, server_keys, sign_up, with_server,
+  Wanted, add_scene, admin, await_run, charges, held, order_line, server_keys, sign_up, with_server,
 }
 
 with scenarios
@@ -73,5 +73,23 @@ test "a run finishes, and bills each tile once, whatever fails" {
 
     await_run(operator.post("/runs", "").int_at("id"))
     expect held(first) == "1 1" and held(second) == "1" and charges(ann) == [200, 100]
+  })
+}
+
+test "a line with a spread waits for dates that fit, and its retakes are free" {
+  with_server(() => {
+    ann = sign_up("ann")
+    line = order_line(ann, [1, 2, 3], Wanted { max_spread_days: 2 })
+    add_scene("2027-02-10", [1])
+    add_scene("2027-02-12", [2])
+    helpers.run()
+    add_scene("2027-02-13", [3])
+    helpers.run()
+    expect held(line) == "1 2 -" and charges(ann) == [200]
+
+    add_scene("2027-02-14", [1])
+    helpers.run()
+    expect held(line) == "4 2 3" and charges(ann) == [200, 100]
+    expect ann.get("/notes/2").text_at("deliveries.0.kind") == "retake"
   })
 }

@@ -4,8 +4,16 @@ import sql { Row }
 import time { Date }
 import ./grid { Cloud, Picture, Sharpness }
 
+pub type Days = Int where 0 <= it <= 3_650
+
 // Every limit is inclusive.
-pub data Terms { first_day: Date, last_day: Date, max_cloud: Cloud, min_sharpness: Sharpness }
+pub data Terms {
+  first_day: Date,
+  last_day: Date,
+  max_cloud: Cloud,
+  min_sharpness: Sharpness,
+  max_spread_days: Days? = none,  // between the line's oldest picture and its newest
+}
 
 pub Terms is Json
 pub Terms is Row
