@@ -170,6 +170,14 @@ Deliveries is tables.OfParent {
   parent_column = "line_id"
 }
 
+pub type Sales {}
+
+Sales is tables.OfParent {
+  Parent = Notes
+  name = "sale"
+  parent_column = "note_id"
+}
+
 pub fn runs(staff: Staff<Text>) -> All<Runs> { Runs.whole().for_staff(staff) }
 pub fn visible_notes(user: MaybeStaff<Text>) -> sql.Rows<Notes> { visible<Notes>(user) }
 
@@ -187,6 +195,7 @@ pub data RunTables {
   lines: All<Lines>,
   slots: All<Slots>,
   notes: All<Notes>,
+  sales: All<Sales>,
   deliveries: All<Deliveries>,
 }
 
@@ -198,6 +207,7 @@ pub fn for_run() -> RunTables {
     lines: Lines.whole().shared(),
     slots: Slots.whole(Lines.whole()).shared(),
     notes: Notes.whole().shared(),
+    sales: Sales.whole(Notes.whole()).shared(),
     deliveries: Deliveries.whole(Lines.whole()).shared(),
   }
 }

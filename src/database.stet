@@ -158,5 +158,30 @@ pub Migrations is db.Schema {
           (select coalesce(max(taken_on) - min(taken_on), 0) from slot where line_id = line.id)
         """,
     ),
+    db.step(
+      "add_exclusive_sales",
+      """
+        alter table tariff add exclusive_day_cents bigint not null default 0;
+        alter table line add exclusive_days int not null default 0 check (exclusive_days >= 0);
+        alter table note add exclusive_until timestamptz;
+        create table sale (
+          scene_id bigint not null references scene,
+          note_id bigint not null references note,
+          primary key (scene_id, note_id));
+        insert into sale select distinct scene_id, note_id from delivery;
+        alter table delivery add foreign key (scene_id, note_id) references sale
+        """,
+    ),
+    db_rules.on_insert(
+      "sale_respects_exclusives",
+      "sale",
+      """
+        not exists (
+          select 1 from note ours, sale earlier, note theirs
+          where ours.id = new.note_id and earlier.scene_id = new.scene_id
+            and theirs.id = earlier.note_id and theirs.customer_id <> ours.customer_id
+            and (theirs.exclusive_until > ours.issued_at or ours.exclusive_until is not null))
+        """,
+    ),
   ]
 }

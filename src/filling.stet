@@ -7,6 +7,7 @@ import ./access
 import ./grid { Picture, Tile }
 import ./lines { SlotState }
 import ./planner { Delivery, Slot }
+import ./rights { Sale }
 
 data Candidate is Row { line_id: Int, tile: Tile, is_open: Bool, picture: Picture }
 
@@ -26,14 +27,15 @@ fn candidates() -> sql.Rows<Candidate> {
     """
 }
 
-// Returns the lines that may have something to gain, in the order in which to fill them.
+// Returns the lines that may have something to gain, in the order in which to fill them. Exclusive
+// lines go first, since an ordinary delivery would put a new scene out of their reach.
 pub fn lines_to_fill() -> List<Int> {
   db.all<Int>("""
     select id from {access.for_run().lines} line
     where exists (
       select 1 from {candidates()} candidate
       where candidate.line_id = line.id and candidate.is_open)
-    order by id
+    order by exclusive_days > 0 desc, id
     """)
 }
 
@@ -43,8 +45,19 @@ pub fn fill_line(edit tx: Tx, run_id: Int, line_id: Int) {
     tx.one<planner.Line>("select * from {access.for_run().lines} where id = {line_id}")
   )
   slots = load_slots(edit tx, line_id)
-  deliveries = planner.plan(line, slots).filter_map(delivery => delivery)
-  if not deliveries.is_empty() { issue_note(edit tx, run_id, line_id, line, deliveries) }
+  sales = load_sales(edit tx, slots)
+  now = Clock.now()
+  deliveries = planner.plan(line, slots, sales, now).filter_map(delivery => delivery)
+  if deliveries.is_empty() { return }
+
+  note_id = row.required(tx.execute_one<Int>("""
+    insert into {access.for_run().notes}
+      (customer_id, line_id, run_id, issued_at, exclusive_until, cents)
+    values ({line.customer_id}, {line_id}, {run_id}, {now}, {line.terms.exclusive_until(now)},
+      {deliveries.sum(sent => sent.cents)})
+    returning id
+    """))
+  save_deliveries(edit tx, note_id, line_id, deliveries)
 }
 
 data SlotRow is Row { tile: Tile, state: SlotState, taken_on: Date? }
@@ -73,27 +86,36 @@ fn load_slots(edit tx: Tx, line_id: Int) -> List<Slot> {
   })
 }
 
+// Returns one sale for each scene and customer, with the latest end of an exclusive period.
+fn load_sales(edit tx: Tx, slots: [Slot]) -> List<Sale> {
+  var scene_ids = Set<Int>()
+  for slot in slots {
+    scene_ids.extend(slot.pictures.map(picture => picture.scene_id))
+  }
+
+  all = access.for_run()
+  tx.all<Sale>("""
+    select sale.scene_id, note.customer_id, max(note.exclusive_until) as exclusive_until
+    from {all.sales} sale join {all.notes} note on note.id = sale.note_id
+    where sale.scene_id = any({scene_ids.keys()})
+    group by sale.scene_id, note.customer_id
+    """)
+}
+
+data SaleRow is Row { scene_id: Int, note_id: Int }
 data DeliveryRow is Row { note_id: Int, line_id: Int, delivery: Delivery }
 
-fn issue_note(edit tx: Tx, run_id: Int, line_id: Int, line: planner.Line, deliveries: [Delivery]) {
+fn save_deliveries(edit tx: Tx, note_id: Int, line_id: Int, deliveries: [Delivery]) {
   all = access.for_run()
-  note_id = row.required(tx.execute_one<Int>("""
-    insert into {all.notes} (customer_id, line_id, run_id, issued_at, cents)
-    values ({line.customer_id}, {line_id}, {run_id}, {Clock.now()}, {deliveries.sum(sent => sent.cents)})
-    returning id
-    """))
-  _ = tx.insert_all(all.deliveries, deliveries.map(delivery => DeliveryRow {
-    note_id,
-    line_id,
-    delivery,
-  }))
-
-  for (scene_id, taken_on), sent in deliveries.group_by(
-    one => (one.picture.scene_id, one.picture.taken_on)
-  ) {
+  by_scene = deliveries.group_by(sent => (sent.picture.scene_id, sent.picture.taken_on))
+  for (scene_id, taken_on), from_scene in by_scene {
+    tx.insert(all.sales, SaleRow { scene_id, note_id })
     tx.must_change("""
       update {all.slots} set state = 'delivered', scene_id = {scene_id}, taken_on = {taken_on}
-      where line_id = {line_id} and tile = any({sent.map(one => one.tile)})
+      where line_id = {line_id} and tile = any({from_scene.map(sent => sent.tile)})
       """)
   }
+
+  rows = deliveries.map(delivery => DeliveryRow { note_id, line_id, delivery })
+  _ = tx.insert_all(all.deliveries, rows)
 }

@@ -2,6 +2,7 @@
 // network and a clock that starts on 2027-03-01, just after 09:00 UTC.
 import json { Json }
 import keys { FakeKeys }
+import sql
 import server/db { Schema }
 import server/scenarios { TestClient, as_user, becomes_true, kill, start, wait }
 import server/test_db
@@ -17,10 +18,10 @@ pub fn server_keys() -> FakeKeys {
 
 pub fn with_new_server(scene: fn()) { test_db.run(server.main, database.Migrations.steps, scene) }
 
-// Like `with_new_server`, once a tile costs 100 cents.
+// Like `with_new_server`, once a tile costs 100 cents, and 10 more for each exclusive day.
 pub fn with_server(scene: fn()) {
   with_new_server(() => {
-    expect admin().put("/tariff", `{"tile_cents":100}`).status() == 200
+    expect admin().put("/tariff", `{"tile_cents":100,"exclusive_day_cents":10}`).status() == 200
     scene()
   })
 }
@@ -59,6 +60,7 @@ pub data Wanted {
   max_cloud: Int = 20,
   min_sharpness: Int = 50,
   max_spread_days: Int? = none,
+  exclusive_days: Int = 0,
 }
 
 data NewLine is Json { tiles: List<Text>, terms: Wanted }
@@ -113,4 +115,11 @@ pub fn held(line: Int) -> Text {
 pub fn charges(customer: TestClient) -> List<Int> {
   notes = customer.get("/notes")
   List.filled_by(notes.int_at("items.size"), i => notes.int_at("items.{i}.cents"))
+}
+
+// Writes to the scene's database behind the server's back.
+pub fn send_sql(statement: Sql) {
+  with db.Pool = db.new_pool(), db.Db = test_db.of_scene() {
+    _ = db.execute(db.unchecked(statement))
+  }
 }

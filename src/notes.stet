@@ -20,6 +20,7 @@ data Note is Json, Row {
   line_id: Int,
   run_id: Int,
   issued_at: Moment,
+  exclusive_until: Moment?,
   cents: Int,
 }
 

@@ -81,9 +81,10 @@ fn add_line(
   wanted = line.terms
   line_id = row.required(tx.execute_one<Int>("""
     insert into {access.own_lines(user)}
-      (order_id, tile_cents, first_day, last_day, max_cloud, min_sharpness, max_spread_days)
-    values ({order_id}, {prices.tile_cents}, {wanted.first_day}, {wanted.last_day},
-      {wanted.max_cloud}, {wanted.min_sharpness}, {wanted.max_spread_days})
+      (order_id, tile_cents, first_day, last_day, max_cloud, min_sharpness, max_spread_days,
+        exclusive_days)
+    values ({order_id}, {prices.price_per_tile(wanted)}, {wanted.first_day}, {wanted.last_day},
+      {wanted.max_cloud}, {wanted.min_sharpness}, {wanted.max_spread_days}, {wanted.exclusive_days})
     returning id
     """))
   _ = tx.insert_all(

@@ -25,10 +25,13 @@ test "ordering needs a tariff, and a line keeps its price" {
   helpers.with_new_server(() => {
     ann = sign_up("ann")
     expect ann.post("/orders", order_body("early", [1])).status() == 409
-    expect sign_up("olga", "operator").put("/tariff", `{"tile_cents":1}`).status() == 403
-    _ = admin().put("/tariff", `{"tile_cents":70}`)
+    expect sign_up("olga", "operator")
+        .put("/tariff", `{"tile_cents":1,"exclusive_day_cents":10}`)
+        .status()
+      == 403
+    _ = admin().put("/tariff", `{"tile_cents":70,"exclusive_day_cents":10}`)
     line = order_line(ann, [1])
-    _ = admin().put("/tariff", `{"tile_cents":90}`)
+    _ = admin().put("/tariff", `{"tile_cents":90,"exclusive_day_cents":10}`)
     expect ann.get("/tariff").int_at("tile_cents") == 90
     expect ann.get("/lines/{line}").int_at("tile_cents") == 70
   })

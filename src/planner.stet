@@ -4,6 +4,7 @@ import sql { Row }
 import time { Date }
 import ./cover
 import ./grid { Picture, Tile }
+import ./rights { Sale }
 import ./terms { Terms }
 import ./windows { Choices, Window }
 
@@ -25,8 +26,8 @@ pub data Delivery { tile: Tile, picture: Picture, kind: Kind, cents: Size }
 pub Delivery is Json
 pub Delivery is Row
 
-// Returns what to deliver for each slot, if anything.
-pub fn plan(line: Line, slots: [Slot]) -> List<Delivery?> {
+// Returns what to deliver for each slot, if anything. `sales` are those of the pictures' scenes.
+pub fn plan(line: Line, slots: [Slot], sales: [Sale], now: Moment) -> List<Delivery?> {
   claim result.size == slots.size
 
   // What's delivered is a picture of that tile, within the line's limits.
@@ -58,25 +59,41 @@ pub fn plan(line: Line, slots: [Slot]) -> List<Delivery?> {
     }
   }
 
-  // With no spread, a tile is delivered exactly when it's missing and there's a picture that would
-  // do.
-  claim if line.terms.max_spread_days is none {
-    every i, slot in slots {
-      (result[i] is not none)
-        == (slot.state is not :delivered(_) and slot.pictures.any(picture => line.accepts(picture)))
+  // Nothing comes from a scene that's exclusively someone else's, and an exclusive line gets no
+  // scene that someone else has had.
+  claim every i, _ in slots {
+    every sale in sales {
+      if result[i] is some(sent) { not stands_in_the_way(sale, line, sent.picture, now) }
     }
   }
 
-  spread = line.terms.max_spread_days else return deliver_all(line, slots, none)
+  // With no spread, a missing tile is delivered if any picture would do, and no other tile is.
+  claim if line.terms.max_spread_days is none {
+    every i, slot in slots {
+      if slot.state is :delivered(_) {
+        result[i] is none
+      } else {
+        every picture in slot.pictures {
+          result[i] is not none
+            or not line.terms.accepts(picture)
+            or any sale in sales { stands_in_the_way(sale, line, picture, now) }
+        }
+      }
+    }
+  }
+
+  barred_scenes = rights.barred_scenes(sales, line.customer_id, line.terms.is_exclusive(), now)
+  buyer = Buyer { line, barred_scenes }
+  spread = line.terms.max_spread_days else return deliver_all(buyer, slots, none)
   choices = slots.map(slot => Choices {
     held: slot.held(),
-    pictures: slot.pictures.filter(picture => line.accepts(picture)),
+    pictures: slot.pictures.filter(picture => buyer.accepts(picture)),
   })
 
   ranked = windows.best_first(choices, spread)
-  window = ranked.first_where(one => slots.all(slot => survives(line, slot, one)))
+  window = ranked.first_where(one => slots.all(slot => survives(buyer, slot, one)))
     else return List.filled(slots.size, none)
-  deliver_all(line, slots, window)
+  deliver_all(buyer, slots, window)
 }
 
 // The day of the picture that the customer has for a slot, once `sent` is delivered.
@@ -85,45 +102,55 @@ spec fn day_held(slot: Slot, sent: Delivery?) -> Date? {
   if slot.state is :delivered(day) { day } else { none }
 }
 
+spec fn stands_in_the_way(sale: Sale, line: Line, picture: Picture, now: Moment) -> Bool {
+  sale.scene_id == picture.scene_id
+    and sale.customer_id != line.customer_id
+    and (line.terms.exclusive_days > 0 or (sale.exclusive_until is some(end) and now < end))
+}
+
 fn Slot.held(self) -> Date? {
   if @state is :delivered(day) { day } else { none }
 }
 
-fn Line.accepts(self, picture: Picture) -> Bool { @terms.accepts(picture) }
+data Buyer { line: Line, barred_scenes: Set<Int> }
 
-// A line may only move to a window in which each delivered tile can be kept or retaken.
-fn survives(line: Line, slot: Slot, window: Window) -> Bool {
-  day = slot.held() else return true
-  window.has(day)
-    or slot.pictures.any(picture => window.has(picture.taken_on) and line.accepts(picture))
+fn Buyer.accepts(self, picture: Picture) -> Bool {
+  @line.terms.accepts(picture) and not @barred_scenes.has(picture.scene_id)
 }
 
-fn deliver_all(line: Line, slots: [Slot], window: Window?) -> List<Delivery?> {
+// A line may only move to a window in which each delivered tile can be kept or retaken.
+fn survives(buyer: Buyer, slot: Slot, window: Window) -> Bool {
+  day = slot.held() else return true
+  window.has(day)
+    or slot.pictures.any(picture => window.has(picture.taken_on) and buyer.accepts(picture))
+}
+
+fn deliver_all(buyer: Buyer, slots: [Slot], window: Window?) -> List<Delivery?> {
   claim result.size == slots.size
   claim if window is some(days) {
     every i, slot in slots {
-      if survives(line, slot, days) and day_held(slot, result[i]) is some(day) { days.has(day) }
+      if survives(buyer, slot, days) and day_held(slot, result[i]) is some(day) { days.has(day) }
     }
   }
 
-  ranks = cover.rank_scenes(slots.map(slot => options(line, slot, window)))
-  slots.map(slot => deliver(line, slot, window, ranks))
+  ranks = cover.rank_scenes(slots.map(slot => options(buyer, slot, window)))
+  slots.map(slot => deliver(buyer, slot, window, ranks))
 }
 
 fn is_inside(day: Date, window: Window?) -> Bool { (window else return true).has(day) }
 
 // Returns the pictures that could be delivered for the slot, or none if it keeps the one it has.
-fn options(line: Line, slot: Slot, window: Window?) -> List<Picture> {
+fn options(buyer: Buyer, slot: Slot, window: Window?) -> List<Picture> {
   if slot.held() is some(day) and is_inside(day, window) { return [] }
-  slot.pictures.filter(picture => is_inside(picture.taken_on, window) and line.accepts(picture))
+  slot.pictures.filter(picture => is_inside(picture.taken_on, window) and buyer.accepts(picture))
 }
 
-fn deliver(line: Line, slot: Slot, window: Window?, ranks: Map<Int, Int>) -> Delivery? {
+fn deliver(buyer: Buyer, slot: Slot, window: Window?, ranks: Map<Int, Int>) -> Delivery? {
   // Scenes that weren't chosen come after all that were.
   picture =
-    try options(line, slot, window).min_by(option => ranks.get(option.scene_id) else ranks.size)
+    try options(buyer, slot, window).min_by(option => ranks.get(option.scene_id) else ranks.size)
   match slot.state {
-    :wanted => Delivery { tile: slot.tile, picture, kind: :first, cents: line.tile_cents }
+    :wanted => Delivery { tile: slot.tile, picture, kind: :first, cents: buyer.line.tile_cents }
     :reopened => Delivery { tile: slot.tile, picture, kind: :replacement, cents: 0 }
     :delivered(_) => Delivery { tile: slot.tile, picture, kind: :retake, cents: 0 }
   }

@@ -30,7 +30,12 @@ fn slots_of(states: [State], scenes: [Scene]) -> List<Slot> {
 }
 
 fn planned(states: [State], scenes: [Scene], terms: Terms = usual) -> List<Delivery?> {
-  plan(Line { customer_id: 1, terms, tile_cents: 100 }, slots_of(states, scenes))
+  plan(
+    Line { customer_id: 1, terms, tile_cents: 100 },
+    slots_of(states, scenes),
+    [],
+    Moment.epoch(),
+  )
 }
 
 // Returns the scene that each tile gets, as in "0 - 1".

@@ -68,13 +68,10 @@ fn fill_lines(_: Text, job: jobs.Job<Queued>) -> List<Int> {
       limits: line_limits,
       () => db.transaction(tx => filling.fill_line(edit tx, run_id, line_id)),
     ) catch e {
-      // If the database is down or busy, the whole run is tried again, so that the line keeps its
-      // turn. That stops after a few tries, in case the line itself is the cause.
-      if e is error.Error(failure) and failure.status == 503 and job.earlier_tries < 5 {
-        fail failure
-      }
-
       Log.line("run {run_id} couldn't fill line {line_id}: {e}")
+
+      // The cause may pass, so start the run again a few times before the line loses its turn.
+      if job.earlier_tries < 5 { fail error.unavailable("a line couldn't be filled") }
       failed.push(line_id)
     }
   }

@@ -93,3 +93,16 @@ test "a line with a spread waits for dates that fit, and its retakes are free" {
     expect ann.get("/notes/2").text_at("deliveries.0.kind") == "retake"
   })
 }
+
+test "a line that keeps failing is reported, and doesn't hold up the others" {
+  with_server(() => {
+    ann = sign_up("ann")
+    (broken, sound) = (order_line(ann, [1]), order_line(ann, [1]))
+    add_scene("2027-03-01", [1])
+    helpers.send_sql("alter table delivery add check (line_id <> 1)")
+    _ = admin().post("/runs", "")
+    expect scenarios.becomes_true(5m, () => admin().get("/runs/1").contains("finished_at"))
+    expect admin().get("/runs/1").json_at("failed_lines") == "[{broken}]"
+    expect held(broken) == "-" and held(sound) == "1" and charges(ann) == [100]
+  })
+}

@@ -6,6 +6,7 @@ import server/db { Tx }
 import server/http { SignedIn }
 import server/verbs { Verbs }
 import ./access { Admin }
+import ./terms { Terms }
 
 pub fn add_routes(edit router: http.Router<Text>) {
   router.query("GET /tariff", show_tariff)
@@ -14,9 +15,13 @@ pub fn add_routes(edit router: http.Router<Text>) {
 
 pub type Rate = Int where 0 <= it <= 100_000_000
 
-pub data Tariff { tile_cents: Rate }
+pub data Tariff { tile_cents: Rate, exclusive_day_cents: Rate }
 pub Tariff is Json
 pub Tariff is Row
+
+pub fn Tariff.price_per_tile(self, terms: Terms) -> Size {
+  @tile_cents + @exclusive_day_cents * terms.exclusive_days
+}
 
 pub fn current(edit tx: Tx) -> Tariff? { tx.one<Tariff>("select * from {access.public_tariff()}") }
 

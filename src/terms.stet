@@ -13,6 +13,7 @@ pub data Terms {
   max_cloud: Cloud,
   min_sharpness: Sharpness,
   max_spread_days: Days? = none,  // between the line's oldest picture and its newest
+  exclusive_days: Days = 0,       // for which nobody else gets a scene after this line does
 }
 
 pub Terms is Json
@@ -22,4 +23,10 @@ pub fn Terms.accepts(self, picture: Picture) -> Bool {
   @first_day <= picture.taken_on <= @last_day
     and picture.cloud <= @max_cloud
     and picture.sharpness >= @min_sharpness
+}
+
+pub fn Terms.is_exclusive(self) -> Bool { @exclusive_days > 0 }
+
+pub fn Terms.exclusive_until(self, delivered_at: Moment) -> Moment? {
+  if @is_exclusive() { delivered_at + 24h * @exclusive_days } else { none }
 }
