@@ -189,6 +189,33 @@ pub fn visible_deliveries(user: MaybeStaff<Text>) -> sql.Rows<Deliveries> {
   Deliveries.under(Lines.as_parents(user.caller.owner())).readable()
 }
 
+// ## Complaints
+
+pub type Complaints {}
+
+Complaints is tables.OfMember {
+  name = "complaint"
+  outlives = ["tiles"]  // An array can have no foreign key, but slots are never deleted.
+  member_column = "customer_id"
+}
+
+pub Complaints is row_ids.Table {
+  Key = Int
+  fn column() -> row_ids.Column { Complaints.whole().ids_in("id") }
+}
+
+pub fn own_complaints(user: MaybeStaff<Text>) -> sql.Writable<Complaints> {
+  Complaints.writable(user.caller.owner())
+}
+
+pub fn visible_complaints(user: MaybeStaff<Text>) -> sql.Rows<Complaints> {
+  visible<Complaints>(user)
+}
+
+pub fn complaints(staff: Staff<Text>) -> All<Complaints> { Complaints.whole().for_staff(staff) }
+
+// ## What a run reaches
+
 pub data RunTables {
   runs: All<Runs>,
   pictures: All<Pictures>,

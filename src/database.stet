@@ -183,5 +183,23 @@ pub Migrations is db.Schema {
             and (theirs.exclusive_until > ours.issued_at or ours.exclusive_until is not null))
         """,
     ),
+    db.step(
+      "create_complaint",
+      """
+        create table complaint (
+          id bigserial primary key,
+          customer_id bigint not null,
+          line_id bigint not null,
+          scene_id bigint not null references scene,
+          tiles text[] not null,
+          reason text not null,
+          status text not null default 'pending',
+          foreign key (customer_id, line_id) references line (customer_id, id));
+        create index complaint_by_customer on complaint (customer_id, id);
+        create index complaint_by_line on complaint (line_id);
+        create index complaint_by_status on complaint (status, id);
+        alter table picture add is_withdrawn boolean not null default false
+        """,
+    ),
   ]
 }

@@ -20,7 +20,7 @@ fn candidates() -> sql.Rows<Candidate> {
       picture.scene_id, picture.taken_on, picture.cloud, picture.sharpness
     from {all.lines} line
     join {all.slots} slot on slot.line_id = line.id
-    join {all.pictures} picture on picture.tile = slot.tile
+    join {all.pictures} picture on picture.tile = slot.tile and not picture.is_withdrawn
     where picture.taken_on between line.first_day and line.last_day
       and picture.cloud <= line.max_cloud and picture.sharpness >= line.min_sharpness
       and (slot.is_open or (slot.state = 'delivered' and line.max_spread_days is not null))
@@ -66,6 +66,7 @@ data TilePicture is Row { tile: Tile, picture: Picture }
 fn SlotRow.planner_state(self) -> planner.State {
   match @state {
     :wanted => :wanted
+    :reopened => :reopened
     :delivered => :delivered(@taken_on else panic("a constraint gives a delivered slot a date"))
   }
 }

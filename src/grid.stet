@@ -22,6 +22,12 @@ pub Tile is FromText {
 
 fn read_coordinate(text: Str) -> Coordinate? { Coordinate.of(try text.to_u64()) }
 
+const max_area = 2_500
+
+pub type Area = List<Tile>
+  where 1 <= it.size <= max_area and Set.of(it).size == it.size,
+    "must have 1 to 2,500 tiles, all different"
+
 // The percentage of a tile that's under cloud.
 pub type Cloud = Int where 0 <= it <= 100
 

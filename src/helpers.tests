@@ -4,7 +4,7 @@ import json { Json }
 import keys { FakeKeys }
 import sql
 import server/db { Schema }
-import server/scenarios { TestClient, as_user, becomes_true, kill, start, wait }
+import server/scenarios { Reply, TestClient, as_user, becomes_true, kill, start, wait }
 import server/test_db
 import ./database
 import ./main as server
@@ -122,4 +122,20 @@ pub fn send_sql(statement: Sql) {
   with db.Pool = db.new_pool(), db.Db = test_db.of_scene() {
     _ = db.execute(db.unchecked(statement))
   }
+}
+
+pub fn complain(
+  customer: TestClient,
+  line: Int,
+  scene: Int,
+  columns: [Int],
+  reason: Str = "Haze",
+) -> Reply {
+  body = json.object()
+    .put("line_id", line)
+    .put("scene_id", scene)
+    .put("tiles", tiles(columns))
+    .put("reason", reason)
+    .finish()
+  customer.post("/complaints", body)
 }

@@ -16,12 +16,13 @@ pub fn add_routes(edit router: http.Router<Text>) {
   router.query("GET /lines/:id/tiles", list_tiles)
 }
 
-pub type SlotState = wanted | delivered
+// A reopened slot has been paid for, and lost its picture to a complaint.
+pub type SlotState = wanted | delivered | reopened
 SlotState is Json
 pub SlotState is Row
 
 // How many of a line's slots are in each state.
-pub data Counts { wanted: Int, delivered: Int }
+pub data Counts { wanted: Int, delivered: Int, reopened: Int }
 Counts is Row
 
 pub type Status = open | expired | complete
@@ -40,7 +41,7 @@ pub Line is Json
 data LineRow is Row { id: Int, order_id: Int, terms: Terms, tile_cents: Int, tiles: Counts }
 
 fn LineRow.status(self, today: Date) -> Status {
-  if @tiles.wanted == 0 { return :complete }
+  if @tiles.wanted == 0 and @tiles.reopened == 0 { return :complete }
   if today <= @terms.last_day { :open } else { :expired }
 }
 
@@ -60,7 +61,8 @@ fn counted_lines(user: MaybeStaff<Text>) -> sql.Rows<LineRow> {
   """
     select line.*, counts.* from {access.visible_lines(user)} line, lateral (
       select count(*) filter (where slot.state = 'wanted') as wanted,
-        count(*) filter (where slot.state = 'delivered') as delivered
+        count(*) filter (where slot.state = 'delivered') as delivered,
+        count(*) filter (where slot.state = 'reopened') as reopened
       from {access.visible_slots(user)} slot where slot.line_id = line.id) counts
     """
 }

@@ -10,6 +10,7 @@ import server/db { Db, Tx }
 import server/http
 import ./access { Role }
 import ./accounts
+import ./complaints
 import ./database
 import ./lines
 import ./notes
@@ -26,6 +27,7 @@ fn add_routes(edit router: http.Router<Text>) {
   lines.add_routes(edit router)
   runs.add_routes(edit router)
   notes.add_routes(edit router)
+  complaints.add_routes(edit router)
   router.health("/healthz", () => true)
 }
 

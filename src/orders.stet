@@ -9,7 +9,7 @@ import server/row
 import server/row_ids { Id }
 import server/verbs { Verbs }
 import ./access { Orders }
-import ./grid { Tile }
+import ./grid { Area, Tile }
 import ./lines { Line }
 import ./tariff { Tariff }
 import ./terms { Terms }
@@ -20,11 +20,9 @@ pub fn add_routes(edit router: http.Router<Text>) {
   router.query("GET /orders/:id", show_order)
 }
 
-const max_tiles = 2_500
 const max_lines = 20
 const max_lines_per_day = 1_000
 
-type Area = List<Tile> where 1 <= it.size <= max_tiles
 data NewLine is Json { tiles: Area, terms: Terms }
 
 type Reference = Text where 1 <= it.char_count() <= 100
@@ -35,7 +33,10 @@ data Order is Json, Row { id: Id<Orders>, customer_id: Int, reference: Text, pla
 data OrderWithLines is Json { order: Order, lines: List<Line> }
 
 fn place(user: MaybeStaff<Text>, edit tx: Tx, new: NewOrder) -> Created<OrderWithLines> {
-  for line in new.lines { line.validate() }
+  if new.lines.any(line => line.terms.last_day < line.terms.first_day) {
+    fail error.bad_request("A line's last day is before its first.", code: "empty_dates")
+  }
+
   check_quota(user, edit tx, new.lines.size)
   prices = tariff.current(edit tx) else fail error.conflict("No prices are set.", code: "no_tariff")
 
@@ -48,16 +49,6 @@ fn place(user: MaybeStaff<Text>, edit tx: Tx, new: NewOrder) -> Created<OrderWit
 
   for line in new.lines { add_line(user, edit tx, order.id, line, prices) }
   Created(with_lines(user, edit tx, order))
-}
-
-fn NewLine.validate(self) {
-  if @terms.last_day < @terms.first_day {
-    fail error.bad_request("A line's last day is before its first.", code: "empty_dates")
-  }
-
-  if Set.of(@tiles).size < @tiles.size {
-    fail error.bad_request("A line has the same tile twice.", code: "repeated_tile")
-  }
 }
 
 fn check_quota(user: MaybeStaff<Text>, edit tx: Tx, added: Size) {

@@ -53,7 +53,7 @@ fn list_scenes(staff: Staff<Text>, paging: owned.Wanted<100>) -> Page<Scene> {
   db.page<Scene>(access.scenes(staff), "id", paging.page())
 }
 
-data Picture is Json, Row { tile: Tile, cloud: Cloud, sharpness: Sharpness }
+data Picture is Json, Row { tile: Tile, cloud: Cloud, sharpness: Sharpness, is_withdrawn: Bool }
 
 fn list_pictures(
   staff: Staff<Text>,

@@ -1,0 +1,95 @@
+import keys
+import tasks
+import server/scenarios
+import ./helpers {
+  Wanted, add_scene, admin, charges, held, order_line, server_keys, sign_up, with_server,
+}
+
+with scenarios
+with Keys, keys.KeyChecks = server_keys()
+
+// Returns a customer whose line 1 has tiles 1 and 2 from scene 1, and still wants tile 3.
+fn served_customer(terms: Wanted = Wanted {}) -> scenarios.TestClient {
+  ann = sign_up("ann")
+  _ = order_line(ann, [1, 2, 3], terms)
+  add_scene("2027-02-10", [1, 2])
+  helpers.run()
+  ann
+}
+
+test "an upheld complaint reopens its tiles, and each replacement is free" {
+  with_server(() => {
+    ann = served_customer()
+    for scene in 1..=2 {
+      id = helpers.complain(ann, 1, scene, [2]).int_at("id")
+      expect ann.post("/complaints/{id}/uphold", "").status() == 403
+      expect admin().post("/complaints/{id}/uphold", "").text_at("status") == "upheld"
+      helpers.run()
+      expect held(1) == "1 - -" and ann.get("/lines/1").int_at("tiles.reopened") == 1
+
+      add_scene("2027-02-20", [1, 2])
+      helpers.run()
+      expect held(1) == "1 {scene + 1} -"
+    }
+
+    expect charges(ann) == [200, 0, 0]
+    expect ann.get("/notes/3").text_at("deliveries.0.kind") == "replacement"
+  })
+}
+
+test "nobody gets a picture once a complaint about it is upheld" {
+  with_server(() => {
+    _ = helpers.complain(served_customer(), 1, 1, [2])
+    _ = admin().post("/complaints/1/uphold", "")
+    line = order_line(sign_up("bo"), [1, 2])
+    helpers.run()
+    expect held(line) == "1 -"
+  })
+}
+
+test "a dismissed complaint changes nothing, and can be made again" {
+  with_server(() => {
+    ann = served_customer()
+    _ = helpers.complain(ann, 1, 1, [1, 2])
+    expect helpers.complain(ann, 1, 1, [2]).contains("already_pending")
+    expect admin().post("/complaints/1/dismiss", "").text_at("status") == "dismissed"
+    expect held(1) == "1 1 -" and helpers.complain(ann, 1, 1, [2]).status() == 201
+    expect admin().get("/complaints?status=pending").int_at("items.size") == 1
+  })
+}
+
+test "a customer can only complain about pictures that they hold" {
+  with_server(() => {
+    ann = served_customer()
+    expect helpers.complain(ann, 1, 1, [2, 3]).contains("not_held")
+    expect helpers.complain(ann, 1, 2, [2]).contains("not_held")
+    expect helpers.complain(ann, 1, 1, [2, 2]).status() == 400
+    expect helpers.complain(sign_up("bo"), 1, 1, [2]).status() == 404
+  })
+}
+
+test "when two operators decide at once, only one decision counts" {
+  with_server(() => {
+    _ = helpers.complain(served_customer(), 1, 1, [2])
+    verdicts = ["uphold", "dismiss"]
+    statuses = tasks.map_index(2, i => admin().post("/complaints/1/{verdicts[i]}", "").status())
+    expect statuses.sorted() == [200, 409]
+    expect held(1) == if statuses[0] == 200 { "1 - -" } else { "1 1 -" }
+  })
+}
+
+test "a replacement keeps to the spread, and a late decision leaves a retake alone" {
+  with_server(() => {
+    ann = served_customer(Wanted { max_spread_days: 1 })
+    for column in [1, 2] { _ = helpers.complain(ann, 1, 1, [column]) }
+    _ = admin().post("/complaints/1/uphold", "")
+    add_scene("2027-02-20", [1])
+    helpers.run()
+    expect held(1) == "- 1 -"
+
+    add_scene("2027-02-21", [2])
+    helpers.run()
+    expect admin().post("/complaints/2/uphold", "").status() == 200
+    expect held(1) == "2 3 -" and charges(ann) == [200, 0]
+  })
+}
