@@ -136,6 +136,7 @@ pub fn own_slots(user: MaybeStaff<Text>) -> sql.Writable<Slots, sql.Children> {
   Slots.under(Lines.as_parents(user.caller.owner())).writable()
 }
 
+pub fn lines(staff: Staff<Text>) -> All<Lines> { Lines.whole().for_staff(staff) }
 pub fn slots(staff: Staff<Text>) -> All<Slots> { Slots.whole(Lines.whole()).for_staff(staff) }
 
 fn visible<T: tables.OfMember>(user: MaybeStaff<Text>) -> sql.Rows<T> {

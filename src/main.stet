@@ -12,6 +12,7 @@ import ./access { Role }
 import ./accounts
 import ./complaints
 import ./database
+import ./gaps
 import ./lines
 import ./notes
 import ./orders
@@ -28,6 +29,7 @@ fn add_routes(edit router: http.Router<Text>) {
   runs.add_routes(edit router)
   notes.add_routes(edit router)
   complaints.add_routes(edit router)
+  gaps.add_routes(edit router)
   router.health("/healthz", () => true)
 }
 
