@@ -10,6 +10,7 @@ import server/db { Db, Tx }
 import server/http
 import ./access { Role }
 import ./accounts
+import ./bills
 import ./complaints
 import ./database
 import ./gaps
@@ -30,6 +31,7 @@ fn add_routes(edit router: http.Router<Text>) {
   notes.add_routes(edit router)
   complaints.add_routes(edit router)
   gaps.add_routes(edit router)
+  bills.add_routes(edit router)
   router.health("/healthz", () => true)
 }
 
