@@ -63,10 +63,11 @@ pub fn fill_line(edit tx: Tx, run_id: Int, line_id: Int) {
 data SlotRow is Row { tile: Tile, state: SlotState, taken_on: Date? }
 data TilePicture is Row { tile: Tile, picture: Picture }
 
-fn SlotRow.planner_state(self) -> planner.State {
+fn SlotRow.planner_state(self) -> planner.State? {
   match @state {
     :wanted => :wanted
     :reopened => :reopened
+    :canceled => none
     :delivered => :delivered(@taken_on else panic("a constraint gives a delivered slot a date"))
   }
 }
@@ -79,12 +80,13 @@ fn load_slots(edit tx: Tx, line_id: Int) -> List<Slot> {
     pictures.get_or_insert(found.tile, []).push(found.picture)
   }
 
-  rows = tx.all<SlotRow>("select * from {access.for_run().slots} where line_id = {line_id}")
-  rows.map(slot => Slot {
-    tile: slot.tile,
-    state: slot.planner_state(),
-    pictures: pictures.swap_remove(slot.tile) else [],
-  })
+  var slots = List<Slot>()
+  for slot in tx.all<SlotRow>("select * from {access.for_run().slots} where line_id = {line_id}") {
+    state = slot.planner_state() else continue
+    slots.push(Slot { tile: slot.tile, state, pictures: pictures.swap_remove(slot.tile) else [] })
+  }
+
+  slots
 }
 
 // Returns one sale for each scene and customer, with the latest end of an exclusive period.

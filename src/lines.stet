@@ -14,18 +14,19 @@ import ./terms { Terms }
 pub fn add_routes(edit router: http.Router<Text>) {
   router.query("GET /lines/:id", show_line)
   router.query("GET /lines/:id/tiles", list_tiles)
+  router.change("POST /lines/:id/cancel", cancel)
 }
 
 // A reopened slot has been paid for, and lost its picture to a complaint.
-pub type SlotState = wanted | delivered | reopened
+pub type SlotState = wanted | delivered | reopened | canceled
 SlotState is Json
 pub SlotState is Row
 
 // How many of a line's slots are in each state.
-pub data Counts { wanted: Int, delivered: Int, reopened: Int }
+pub data Counts { wanted: Int, delivered: Int, reopened: Int, canceled: Int }
 Counts is Row
 
-pub type Status = open | expired | complete
+pub type Status = open | expired | complete | canceled
 
 pub data Line {
   id: Int,
@@ -41,7 +42,10 @@ pub Line is Json
 data LineRow is Row { id: Int, order_id: Int, terms: Terms, tile_cents: Int, tiles: Counts }
 
 fn LineRow.status(self, today: Date) -> Status {
-  if @tiles.wanted == 0 and @tiles.reopened == 0 { return :complete }
+  if @tiles.wanted == 0 and @tiles.reopened == 0 {
+    return if @tiles.canceled > 0 { :canceled } else { :complete }
+  }
+
   if today <= @terms.last_day { :open } else { :expired }
 }
 
@@ -62,7 +66,8 @@ fn counted_lines(user: MaybeStaff<Text>) -> sql.Rows<LineRow> {
     select line.*, counts.* from {access.visible_lines(user)} line, lateral (
       select count(*) filter (where slot.state = 'wanted') as wanted,
         count(*) filter (where slot.state = 'delivered') as delivered,
-        count(*) filter (where slot.state = 'reopened') as reopened
+        count(*) filter (where slot.state = 'reopened') as reopened,
+        count(*) filter (where slot.state = 'canceled') as canceled
       from {access.visible_slots(user)} slot where slot.line_id = line.id) counts
     """
 }
@@ -75,6 +80,15 @@ pub fn of_order(user: MaybeStaff<Text>, edit tx: Tx, order_id: Id<Orders>) -> Li
 
 fn show_line(user: MaybeStaff<Text>, edit tx: Tx, id: Int) -> Line {
   error.found(tx.find<LineRow>(counted_lines(user), id)).view()
+}
+
+// Gives up the tiles that have never been delivered. Those that are paid for are still owed.
+fn cancel(user: MaybeStaff<Text>, edit tx: Tx, id: Int) -> Line {
+  _ = error.found(tx.one<Int>("select id from {access.own_lines(user)} where id = {id}"))
+  tx.execute("""
+    update {access.own_slots(user)} set state = 'canceled' where line_id = {id} and state = 'wanted'
+    """)
+  show_line(user, edit tx, id)
 }
 
 data SlotView is Json, Row { tile: Tile, state: SlotState, scene_id: Int?, taken_on: Date? }
