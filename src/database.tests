@@ -1,0 +1,77 @@
+import keys
+import sql
+import server/scenarios
+import ./helpers { Wanted, add_scene, order_line, send_sql, server_keys, sign_up, with_server }
+
+with scenarios
+with Keys, keys.KeyChecks = server_keys()
+
+// Returns the database's reason for refusing a write that no route should make.
+fn refusal(statement: Sql) -> Text {
+  send_sql(statement) catch e { return "{e.detail()}" }
+  "accepted"
+}
+
+// Note 1 sold scene 1 exclusively to line 1, for tiles 1 and 2. Note 2 sold scene 2 to another
+// customer's line 2, for tile 3.
+fn with_deliveries(scene: fn()) {
+  with_server(() => {
+    _ = order_line(sign_up("ann"), [1, 2], Wanted { max_spread_days: 1, exclusive_days: 5 })
+    _ = order_line(sign_up("bo"), [3])
+    add_scene("2027-02-10", [1, 2, 3])
+    add_scene("2027-02-12", [3], cloud: 10)
+    helpers.run()
+    scene()
+  })
+}
+
+// Delivers line 2's tile again, on a new note.
+fn redelivery(kind: Str, cents: Int, note_cents: Int) -> Sql {
+  """
+    with new_note as (
+      insert into note (customer_id, line_id, run_id, issued_at, cents)
+      select customer_id, line_id, run_id, issued_at, {note_cents} from note where id = 2
+      returning id),
+    new_sale as (insert into sale select 2, id from new_note)
+    insert into delivery
+    select new_note.id, line_id, tile, scene_id, taken_on, cloud, sharpness, {kind}, {cents}
+    from delivery, new_note where note_id = 2
+    """
+}
+
+test "the database refuses a second charge for a tile" {
+  with_deliveries(() => {
+    expect refusal(redelivery("first", 100, 100)).contains("billed_once")
+    expect refusal(redelivery("replacement", 100, 100)).contains("only_first_is_billed")
+    expect refusal(redelivery("replacement", 0, 100)).contains("note_adds_up")
+    expect refusal(redelivery("replacement", 0, 0)) == "accepted"
+  })
+}
+
+test "the database refuses a picture that's outside a line's limits" {
+  limits: List<Sql> = [
+    "max_cloud = 9",
+    "min_sharpness = 91",
+    "first_day = '2027-02-13'",
+    "last_day = '2027-02-11'",
+  ]
+  limit = limits[each(0..4)]
+  with_deliveries(() => {
+    send_sql("update line set {limit} where id = 2")
+    expect refusal(redelivery("replacement", 0, 0)).contains("delivery_meets_limits")
+  })
+}
+
+test "the database refuses pictures that are too far apart" {
+  with_deliveries(() => {
+    reason = refusal("update slot set scene_id = 2, taken_on = '2027-02-12' where tile = '1,0'")
+    expect reason.contains("line_keeps_spread")
+  })
+}
+
+test "the database refuses a sale that clashes with an exclusive one" {
+  with_deliveries(() => {
+    expect refusal("insert into sale values (1, 2)").contains("sale_respects_exclusives")
+    expect refusal("insert into sale values (2, 1)").contains("sale_respects_exclusives")
+  })
+}
