@@ -11,8 +11,9 @@ import ./rights { Sale }
 
 data Candidate is Row { line_id: Int, tile: Tile, is_open: Bool, picture: Picture }
 
-// The pictures that might do for each slot. The planner applies the line's limits itself, and
-// they're only here so that a run doesn't load the same cloudy pictures every night.
+// The pictures that might do for each slot that's open, or that could be retaken. Only this query
+// keeps out withdrawn pictures. The planner applies the line's limits itself, and they're repeated
+// here so that a run doesn't load the same cloudy pictures every night.
 fn candidates() -> sql.Rows<Candidate> {
   all = access.for_run()
   """
