@@ -18,3 +18,27 @@ SPEC.md is silent on these. Each has the answer that the service gives today.
 4. Nobody else is sent a scene that I bought exclusively, until my period ends.
 5. I only lose a delivered tile if my complaint is upheld, and that picture is never sent again.
 6. No other customer sees or changes my orders, delivery notes, bills or complaints.
+
+## Other rules
+- Nothing is delivered until an operator starts a run. It fills exclusive lines and then the rest,
+  oldest first, from any registered scene, even one from before the order.
+- A line takes the scene that covers the most tiles that it needs, then the most of the rest, and so
+  on. Ties go to less cloud, then the newer scene, and then the first registered.
+- A line with a spread first takes the dates that cover the most tiles. Ties go to fewer retakes, then
+  the scene that adds the most, and then the latest dates.
+- A line that a run fails to fill, despite retries, is listed in `failed_lines` and waits for the next.
+- A tile costs `tile_cents`, plus `exclusive_day_cents` for each exclusive day.
+- An exclusive period starts with each delivery note. Its buyer's other lines may use the scene.
+- A line whose last day has passed is `expired`. It isn't a gap, but a late scene can still fill it.
+- A scene can't be changed once it's registered. Its name is unique, and its date isn't in the future.
+- An order's reference is unique for its customer.
+- A complaint is about pictures that the line holds, and a picture has one pending at a time. A
+  decision is final, but a dismissed complaint can be made again.
+- Upholding withdraws those pictures from all later deliveries. Other lines that hold them keep them.
+- A canceled line still gets free replacements for the tiles that it paid for.
+- A gap's value is the line's price for each missing tile, even one that's paid for. That's divided
+  by the days left, counting today, and rounded down. Ties go to the earlier deadline, then the older line.
+- A gap's deadline is the last day on which a new picture would fit the line's dates and spread. Once
+  the spread has run out, it's the line's last day, and the gap lists the tiles to `retake` too.
+- A scene has up to 10,000 tiles, a line 2,500, and an order 20 lines. A customer may order 1,000
+  lines in 24 hours. A spread or an exclusive period is at most 3,650 days.

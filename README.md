@@ -1,3 +1,82 @@
 # Imagery orders by tile
 
-An HTTP service on Postgres that fills customers' orders for areas from each night's satellite scenes.
+An HTTP service on Postgres. Customers order areas of grid tiles, operators register each night's
+scenes, and a run fills what it can from the scenes that cover the most. It bills only new usable
+ground, replaces tiles after upheld complaints, and lists what needs another pass.
+[NOTES.md](NOTES.md) has the rules, and what was decided where [SPEC.md](SPEC.md) is silent.
+
+## Running it
+
+    stet build
+    export ADMIN_TOKEN=$(openssl rand -hex 16)
+    kit/bin/with-database tmp/main &
+
+That starts a development database from the installed Postgres (14 or later). To use your own, set
+`DATABASE_URL` and run `tmp/main`. It listens on `HOST` and `PORT`, which default to 127.0.0.1:8080.
+Any number of copies can share a database. Once it says that it's listening:
+
+    api() { curl -s "127.0.0.1:8080$3" -X "$2" -H "Authorization: Bearer $1" ${4:+--json "$4"}; echo; }
+    api $ADMIN_TOKEN PUT /tariff '{"tile_cents": 100, "exclusive_day_cents": 10}'
+    api $ADMIN_TOKEN POST /accounts '{"name": "ann", "role": "customer"}'
+    ANN=$(api $ADMIN_TOKEN POST /accounts/2/token | cut -d'"' -f4)
+
+    api $ANN POST /orders '{"reference": "farm", "lines": [{"tiles": ["4,7", "5,7"], "terms": {
+      "first_day": "2027-01-01", "last_day": "2030-12-31", "max_cloud": 20, "min_sharpness": 50}}]}'
+    api $ADMIN_TOKEN POST /scenes '{"name": "S1", "taken_on": "2027-01-06", "pictures": [
+      {"tile": "4,7", "cloud": 5, "sharpness": 80}, {"tile": "5,7", "cloud": 90, "sharpness": 80}]}'
+    api $ADMIN_TOKEN POST /runs; sleep 2
+
+    api $ANN GET /notes/1         # 4,7 was delivered, for 100 cents
+    api $ADMIN_TOKEN GET /gaps    # 5,7 needs another pass
+
+## The API
+
+A tile is `"x,y"`. Cloud is a percentage, and sharpness is a score from 0 to 100, where higher is
+sharper. A line's terms may also have `max_spread_days`, the most days between its oldest and newest
+pictures, and `exclusive_days`. Limits are inclusive, and days are in UTC.
+
+| Route | Who | What |
+|-|-|-|
+| `POST /accounts` | Admin | Adds a `customer`, an `operator` or an `admin` |
+| `POST /accounts/:id/token` | Admin | Issues a token, and ends the last one |
+| `PUT /tariff` | Admin | Sets the prices |
+| `POST /scenes` | Operator | Registers a scene |
+| `GET /scenes`, `/scenes/:id/pictures` | Operator | What's registered |
+| `POST /runs` | Operator | Starts filling open lines, in the background |
+| `GET /runs/:id` | Operator | Has `finished_at` once it's done, and any `failed_lines` |
+| `GET /gaps` | Operator | The lines that need another pass, with the most pressing first |
+| `POST /complaints/:id/uphold`, `…/dismiss` | Operator | Decides a complaint |
+| `GET /tariff` | Customer | The prices |
+| `POST /orders` | Customer | Places an order |
+| `GET /orders`, `/orders/:id`, `/lines/:id`, `/lines/:id/tiles` | Customer | Progress |
+| `POST /lines/:id/cancel` | Customer | Gives up the tiles that were never delivered |
+| `GET /notes?line_id=&run_id=`, `/notes/:id` | Customer | Delivery notes |
+| `GET /bills?first_day=&last_day=` | Customer | The total of a period's notes |
+| `POST /complaints` | Customer | Takes `line_id`, `scene_id`, `tiles` and `reason` |
+| `GET /complaints?status=` | Customer | Those that are `pending`, `upheld` or `dismissed` |
+
+Each role can use the routes of those below it. A customer reads their own rows, and the others read
+everyone's. If a list has a `next`, pass it as `?after=` for the next page. To retry a write safely,
+send an `idempotency-key` header.
+
+## What's proved, checked and tested
+
+**Proved,** of the function that decides what one run sends to one line (src/planner.stet), given the
+line's tiles, their pictures and those scenes' earlier sales:
+- Each picture that it sends is of the right tile, and within the line's dates, cloud and sharpness.
+- Whenever it sends anything, all the pictures that the line then holds are within its spread.
+- It charges the line's price for a tile that has never been delivered, and nothing for any other.
+- It sends nothing from a scene that's in another customer's exclusive period, and sends an exclusive
+  line nothing from a scene that another customer has had.
+- On a line with no spread, it leaves no tile missing for which there's a picture that it may send.
+
+Loading those rows and saving the answer are only tested.
+
+**Checked by the database** (src/database.stet), apart from that code: each delivery meets its line's
+limits, a line keeps its spread, a tile is billed once per line, a note adds up, and no sale clashes
+with an exclusive one.
+
+**Only tested:** the choice of scenes and of dates, each against a slow model; prices and the length
+of exclusive periods; complaints and withdrawn pictures; canceling, gaps and bills; who may see and do
+what; races; and that a run survives crashes and lost replies. test/largest.py sends the largest
+allowed requests to the built server.
