@@ -37,7 +37,7 @@ SPEC.md is silent on these. Each has the answer that the service gives today.
 - Upholding withdraws those pictures from all later deliveries. Other lines that hold them keep them.
 - A canceled line still gets free replacements for the tiles that it paid for.
 - A gap's value is the line's price for each missing tile, even one that's paid for. That's divided
-  by the days left, counting today, and rounded down. Ties go to the earlier deadline, then the older line.
+  by the days left, counting today. Ties go to the earlier deadline, then the older line.
 - A gap's deadline is the last day on which a new picture would fit the line's dates and spread. Once
   the spread has run out, it's the line's last day, and the gap lists the tiles to `retake` too.
 - A scene has up to 10,000 tiles, a line 2,500, and an order 20 lines. A customer may order 1,000

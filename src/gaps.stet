@@ -21,7 +21,9 @@ data Gap is Row {
   cents_per_day: Int,
   missing: List<Tile>,
   retake: List<Tile>,
-  sort_key: Int = 0,  // Minus cents_per_day, since all of a page's columns sort the same way.
+
+  // Minus the unrounded cents per day, since all of a page's columns sort the same way.
+  sort_key: F64 = 0.0,
 }
 
 Gap is Json { skip sort_key }
@@ -31,7 +33,8 @@ fn list_gaps(staff: Staff<Text>, paging: owned.Wanted<50>) -> Page<Gap> {
   slots = access.slots(staff)
   gaps: sql.Rows<Gap> = """
     select line.*, line.id as line_id, due.deadline, due.value_cents,
-      worth.cents_per_day, -worth.cents_per_day as sort_key,
+      due.value_cents / remaining.days as cents_per_day,
+      -due.value_cents::float8 / remaining.days as sort_key,
       array(
         select slot.tile from {slots} slot
         where slot.line_id = line.id and slot.is_open order by slot.tile) as missing,
@@ -40,7 +43,7 @@ fn list_gaps(staff: Staff<Text>, paging: owned.Wanted<50>) -> Page<Gap> {
         where slot.line_id = line.id and slot.taken_on + line.max_spread_days < due.deadline
         order by slot.tile) as retake
     from {shortfalls(staff, today)} due join {access.lines(staff)} line on line.id = due.line_id,
-      lateral (select due.value_cents / (due.deadline - {today}::date + 1) as cents_per_day) worth
+      lateral (select due.deadline - {today}::date + 1 as days) remaining
     """
   db.page<Gap>(gaps, "sort_key, deadline, line_id", paging.page())
 }

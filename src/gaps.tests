@@ -37,6 +37,16 @@ test "gaps are ranked by value per day left, and then by deadline" {
   })
 }
 
+test "gaps that are worth under a cent a day are still ranked by value" {
+  with_server(() => {
+    (ann, terms) = (sign_up("ann"), Wanted { last_day: "2030-12-31" })
+    small = order_line(ann, [1], terms)
+    large = order_line(ann, [1, 2], terms)
+    twin = order_line(ann, [1, 2], terms)
+    expect ranked_lines() == [large, twin, small]
+  })
+}
+
 fn first_gap() -> Text {
   page = admin().get("/gaps")
   ["deadline", "value_cents", "missing", "retake"]
