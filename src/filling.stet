@@ -9,16 +9,17 @@ import ./lines { SlotState }
 import ./planner { Delivery, Slot }
 import ./rights { Sale }
 
-data Candidate is Row { line_id: Int, tile: Tile, is_open: Bool, picture: Picture }
+data Candidate is Row { line_id: Int, is_open: Bool, found: TilePicture }
+data TilePicture is Row { tile: Tile, picture: Picture, is_withdrawn: Bool }
 
-// The pictures that might do for each slot that's open, or that could be retaken. Only this query
-// keeps out withdrawn pictures. The planner applies the line's limits itself, and they're repeated
-// here so that a run doesn't load the same cloudy pictures every night.
+// The pictures that might do for each slot that's open, or that could be retaken. The planner
+// applies the line's limits and keeps out withdrawn pictures itself. Both are repeated here so that
+// a run doesn't load the same useless pictures every night.
 fn candidates() -> sql.Rows<Candidate> {
   all = access.for_run()
   """
     select slot.line_id, slot.tile, slot.is_open,
-      picture.scene_id, picture.taken_on, picture.cloud, picture.sharpness
+      picture.scene_id, picture.taken_on, picture.cloud, picture.sharpness, picture.is_withdrawn
     from {all.lines} line
     join {all.slots} slot on slot.line_id = line.id
     join {all.pictures} picture on picture.tile = slot.tile and not picture.is_withdrawn
@@ -62,7 +63,6 @@ pub fn fill_line(edit tx: Tx, run_id: Int, line_id: Int) {
 }
 
 data SlotRow is Row { tile: Tile, state: SlotState, taken_on: Date? }
-data TilePicture is Row { tile: Tile, picture: Picture }
 
 fn SlotRow.planner_state(self) -> planner.State? {
   match @state {
@@ -74,17 +74,25 @@ fn SlotRow.planner_state(self) -> planner.State? {
 }
 
 fn load_slots(edit tx: Tx, line_id: Int) -> List<Slot> {
-  var pictures = Map<Tile, List<Picture>>()
+  var pictures = Map<Tile, List<Picture>>(), withdrawn = Map<Tile, Set<Int>>()
   for found in tx.all<TilePicture>(
     "select * from {candidates()} candidate where line_id = {line_id}"
   ) {
     pictures.get_or_insert(found.tile, []).push(found.picture)
+    if found.is_withdrawn {
+      _ = withdrawn.get_or_insert(found.tile, Set()).add(found.picture.scene_id)
+    }
   }
 
   var slots = List<Slot>()
   for slot in tx.all<SlotRow>("select * from {access.for_run().slots} where line_id = {line_id}") {
     state = slot.planner_state() else continue
-    slots.push(Slot { tile: slot.tile, state, pictures: pictures.swap_remove(slot.tile) else [] })
+    slots.push(Slot {
+      tile: slot.tile,
+      state,
+      pictures: pictures.swap_remove(slot.tile) else [],
+      withdrawn: withdrawn.swap_remove(slot.tile) else Set(),
+    })
   }
 
   slots

@@ -14,8 +14,9 @@ pub Line is Row
 // A delivered tile has the day on which its picture was taken. A reopened one has been paid for.
 pub type State = wanted | delivered(Date) | reopened
 
-// One of a line's tiles, and the pictures that there are of it.
-pub data Slot { tile: Tile, state: State, pictures: List<Picture> }
+// One of a line's tiles, and the pictures that there are of it. `withdrawn` has the scenes whose
+// picture of this tile has had a complaint upheld.
+pub data Slot { tile: Tile, state: State, pictures: List<Picture>, withdrawn: Set<Int> = Set() }
 
 // A replacement follows a complaint. A retake keeps the line's dates close enough together.
 pub type Kind = first | replacement | retake
@@ -39,6 +40,11 @@ pub fn plan(line: Line, slots: [Slot], sales: [Sale], now: Moment) -> List<Deliv
         and sent.picture.cloud <= line.terms.max_cloud
         and sent.picture.sharpness >= line.terms.min_sharpness
     }
+  }
+
+  // A withdrawn picture is never sent.
+  claim every i, slot in slots {
+    if result[i] is some(sent) { not slot.withdrawn.has(sent.picture.scene_id) }
   }
 
   // A tile costs the line's price the first time, and nothing after that.
@@ -76,6 +82,7 @@ pub fn plan(line: Line, slots: [Slot], sales: [Sale], now: Moment) -> List<Deliv
         every picture in slot.pictures {
           result[i] is not none
             or not line.terms.accepts(picture)
+            or slot.withdrawn.has(picture.scene_id)
             or any sale in sales { stands_in_the_way(sale, line, picture, now) }
         }
       }
@@ -87,7 +94,7 @@ pub fn plan(line: Line, slots: [Slot], sales: [Sale], now: Moment) -> List<Deliv
   spread = line.terms.max_spread_days else return deliver_all(buyer, slots, none)
   choices = slots.map(slot => Choices {
     held: slot.held(),
-    pictures: slot.pictures.filter(picture => buyer.accepts(picture)),
+    pictures: slot.pictures.filter(picture => buyer.accepts(slot, picture)),
   })
 
   ranked = windows.best_first(choices, spread)
@@ -114,15 +121,17 @@ fn Slot.held(self) -> Date? {
 
 data Buyer { line: Line, barred_scenes: Set<Int> }
 
-fn Buyer.accepts(self, picture: Picture) -> Bool {
-  @line.terms.accepts(picture) and not @barred_scenes.has(picture.scene_id)
+fn Buyer.accepts(self, slot: Slot, picture: Picture) -> Bool {
+  @line.terms.accepts(picture)
+    and not slot.withdrawn.has(picture.scene_id)
+    and not @barred_scenes.has(picture.scene_id)
 }
 
 // A line may only move to a window in which each delivered tile can be kept or retaken.
 fn survives(buyer: Buyer, slot: Slot, window: Window) -> Bool {
   day = slot.held() else return true
   window.has(day)
-    or slot.pictures.any(picture => window.has(picture.taken_on) and buyer.accepts(picture))
+    or slot.pictures.any(picture => window.has(picture.taken_on) and buyer.accepts(slot, picture))
 }
 
 fn deliver_all(buyer: Buyer, slots: [Slot], window: Window?) -> List<Delivery?> {
@@ -142,7 +151,9 @@ fn is_inside(day: Date, window: Window?) -> Bool { (window else return true).has
 // Returns the pictures that could be delivered for the slot, or none if it keeps the one it has.
 fn options(buyer: Buyer, slot: Slot, window: Window?) -> List<Picture> {
   if slot.held() is some(day) and is_inside(day, window) { return [] }
-  slot.pictures.filter(picture => is_inside(picture.taken_on, window) and buyer.accepts(picture))
+  slot.pictures.filter(
+    picture => is_inside(picture.taken_on, window) and buyer.accepts(slot, picture)
+  )
 }
 
 fn deliver(buyer: Buyer, slot: Slot, window: Window?, ranks: Map<Int, Int>) -> Delivery? {

@@ -5,7 +5,13 @@ fn march(day: Int) -> Date { Date.of(2027, 3, day) else panic("that's a day in M
 
 const usual = Terms { first_day: march(2), last_day: march(20), max_cloud: 20, min_sharpness: 50 }
 
-data Scene { columns: List<Int>, day: Int = 10, cloud: Cloud = 0, sharpness: Sharpness = 90 }
+data Scene {
+  columns: List<Int>,
+  day: Int = 10,
+  cloud: Cloud = 0,
+  sharpness: Sharpness = 90,
+  withdrawn_columns: List<Int> = [],
+}
 
 // A tile's column is its position in `states`, and a scene's id is its position in `scenes`.
 fn slots_of(states: [State], scenes: [Scene]) -> List<Slot> {
@@ -24,6 +30,8 @@ fn slots_of(states: [State], scenes: [Scene]) -> List<Slot> {
         sharpness: scene.sharpness,
       })
     }
+
+    for x in scene.withdrawn_columns { _ = slots[x].withdrawn.add(scene_id) }
   }
 
   slots
@@ -95,6 +103,11 @@ test "a spread takes the dates that cover the most, and then the largest scene" 
     [Scene { columns: [0, 1, 2, 3], day: 5 }, scenes[1], scenes[2]],
     within(2),
   ) == "0 0 0 0"
+}
+
+test "a withdrawn picture isn't sent, but the rest of its scene is" {
+  scenes = [Scene { columns: [0, 1, 2], withdrawn_columns: [0, 1] }, Scene { columns: [0] }]
+  expect chosen([:reopened, :wanted, :wanted], scenes, each(usual, within(0))) == "1 - 0"
 }
 
 test "a line only moves to new dates if it loses no tile and gains one" {
