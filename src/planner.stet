@@ -1,11 +1,13 @@
 // Decides what to deliver to a line, and what to charge for it.
+part planner_proofs
+
 import json { Json }
 import sql { Row }
 import time { Date }
 import ./cover
 import ./grid { Picture, Tile }
 import ./rights { Sale }
-import ./terms { Terms }
+import ./terms { Days, Terms }
 import ./windows { Choices, Window }
 
 pub data Line { customer_id: Int, terms: Terms, tile_cents: Size }
@@ -54,6 +56,15 @@ pub fn plan(line: Line, slots: [Slot], sales: [Sale], now: Moment) -> List<Deliv
     }
   }
 
+  // A delivery's kind says what the customer had before. The database bills only a `first`.
+  claim every i, slot in slots {
+    if result[i] is some(sent) {
+      (sent.kind is :first) == (slot.state is :wanted)
+        and (sent.kind is :replacement) == (slot.state is :reopened)
+        and (sent.kind is :retake) == (slot.state is :delivered(_))
+    }
+  }
+
   // Any delivery leaves all of the line's pictures, old and new, within its spread.
   claim if line.terms.max_spread_days is some(spread) and result.any(sent => sent is not none) {
     every i, one in slots {
@@ -80,27 +91,85 @@ pub fn plan(line: Line, slots: [Slot], sales: [Sale], now: Moment) -> List<Deliv
         result[i] is none
       } else {
         every picture in slot.pictures {
-          result[i] is not none
-            or not line.terms.accepts(picture)
-            or slot.withdrawn.has(picture.scene_id)
-            or any sale in sales { stands_in_the_way(sale, line, picture, now) }
+          result[i] is not none or not may_send(picture, slot, line, sales, now)
         }
       }
     }
   }
 
+  // With a spread, no other dates that leave the line all that it has would fill more of its
+  // missing tiles, or as many with fewer retakes.
+  claim every other: Window {
+    if line.terms.max_spread_days == other.spread and every slot in slots {
+      not is_outside(slot, other) or can_send(slot, other, line, sales, now)
+    } {
+      fillable = slots.count(
+        slot => slot.state is not :delivered(_) and can_send(slot, other, line, sales, now)
+      )
+      filled(result) > fillable
+        or (filled(result) == fillable
+          and retaken(result) <= slots.count(slot => is_outside(slot, other)))
+    }
+  }
+
+  // A line that's within its spread is never sent retakes unless it gains a tile by them.
+  claim every current: Window {
+    if line.terms.max_spread_days == current.spread
+        and every slot in slots { not is_outside(slot, current) } {
+      retaken(result) == 0 or filled(result) > 0
+    }
+  }
+
   barred_scenes = rights.barred_scenes(sales, line.customer_id, line.terms.is_exclusive(), now)
   buyer = Buyer { line, barred_scenes }
-  spread = line.terms.max_spread_days else return deliver_all(buyer, slots, none)
-  choices = slots.map(slot => Choices {
-    held: slot.held(),
-    pictures: slot.pictures.filter(picture => buyer.accepts(slot, picture)),
-  })
+  prove every slot in slots {
+    every picture in slot.pictures {
+      buyer.accepts(slot, picture) == may_send(picture, slot, line, sales, now)
+    }
+  }
 
-  ranked = windows.best_first(choices, spread)
-  window = ranked.first_where(one => slots.all(slot => survives(buyer, slot, one)))
-    else return List.filled(slots.size, none)
+  spread = line.terms.max_spread_days else return deliver_all(buyer, slots, none)
+  prove every other: Window {
+    every slot in slots {
+      can_send(slot, other, line, sales, now) == is_offered(buyer, slot, other)
+    }
+  }
+
+  prove every other: Window {
+    slots.count(slot => slot.state is not :delivered(_) and can_send(slot, other, line, sales, now))
+      == gain(buyer, slots, other)
+  }
+
+  window = best_window(buyer, slots, spread) else return List.filled(slots.size, none)
   deliver_all(buyer, slots, window)
+}
+
+// The picture is within the line's limits, isn't withdrawn, and isn't barred by an earlier sale.
+spec fn may_send(picture: Picture, slot: Slot, line: Line, sales: [Sale], now: Moment) -> Bool {
+  line.terms.first_day <= picture.taken_on <= line.terms.last_day
+    and picture.cloud <= line.terms.max_cloud
+    and picture.sharpness >= line.terms.min_sharpness
+    and not slot.withdrawn.has(picture.scene_id)
+    and every sale in sales { not stands_in_the_way(sale, line, picture, now) }
+}
+
+spec fn can_send(slot: Slot, window: Window, line: Line, sales: [Sale], now: Moment) -> Bool {
+  any picture in slot.pictures {
+    window.has(picture.taken_on) and may_send(picture, slot, line, sales, now)
+  }
+}
+
+// The customer holds a picture of this tile, which they couldn't keep in that window.
+spec fn is_outside(slot: Slot, window: Window) -> Bool {
+  slot.state is :delivered(day) and not window.has(day)
+}
+
+spec fn filled(plan: [Delivery?]) -> Int {
+  plan.count(sent => sent is some(one) and one.kind is not :retake)
+}
+
+spec fn retaken(plan: [Delivery?]) -> Int {
+  plan.count(sent => sent is some(one) and one.kind is :retake)
 }
 
 // The day of the picture that the customer has for a slot, once `sent` is delivered.
@@ -127,8 +196,42 @@ fn Buyer.accepts(self, slot: Slot, picture: Picture) -> Bool {
     and not @barred_scenes.has(picture.scene_id)
 }
 
+fn Buyer.choices(self, slot: Slot) -> Choices {
+  Choices { held: slot.held(), pictures: slot.pictures.filter(picture => @accepts(slot, picture)) }
+}
+
+fn best_window(buyer: Buyer, slots: [Slot], spread: Days) -> Window? {
+  claim if result is some(best) { best.spread == spread and loses_nothing(buyer, slots, best) }
+  claim every other: Window {
+    if other.spread == spread and loses_nothing(buyer, slots, other) {
+      serves_as_well(result, other, buyer, slots)
+    }
+  }
+
+  choices = slots.map(slot => buyer.choices(slot))
+  ranked = windows.best_first(choices, spread)
+  best = ranked.first_where(one => slots.all(slot => survives(buyer, slot, one)))
+  prove every window in ranked {
+    if loses_nothing(buyer, slots, window) {
+      best is some(first) and windows.is_as_good(first, window, choices)
+    }
+  }
+
+  prove every other: Window {
+    if other.spread == spread and loses_nothing(buyer, slots, other) {
+      serves_as_well(best, other, buyer, slots)
+    }
+  } by {
+    first_is_best(buyer, slots, choices, ranked, best, other)
+  }
+
+  best
+}
+
 // A line may only move to a window in which each delivered tile can be kept or retaken.
 fn survives(buyer: Buyer, slot: Slot, window: Window) -> Bool {
+  claim result == (not is_outside(slot, window) or is_offered(buyer, slot, window))
+
   day = slot.held() else return true
   window.has(day)
     or slot.pictures.any(picture => window.has(picture.taken_on) and buyer.accepts(slot, picture))
@@ -136,10 +239,15 @@ fn survives(buyer: Buyer, slot: Slot, window: Window) -> Bool {
 
 fn deliver_all(buyer: Buyer, slots: [Slot], window: Window?) -> List<Delivery?> {
   claim result.size == slots.size
+  claim every i, slot in slots { is_right(result[i], buyer, slot, window) }
   claim if window is some(days) {
     every i, slot in slots {
       if survives(buyer, slot, days) and day_held(slot, result[i]) is some(day) { days.has(day) }
     }
+  }
+
+  claim if window is some(days) {
+    filled(result) == gain(buyer, slots, days) and retaken(result) <= moves(slots, days)
   }
 
   ranks = cover.rank_scenes(slots.map(slot => options(buyer, slot, window)))
@@ -157,6 +265,8 @@ fn options(buyer: Buyer, slot: Slot, window: Window?) -> List<Picture> {
 }
 
 fn deliver(buyer: Buyer, slot: Slot, window: Window?, ranks: Map<Int, Int>) -> Delivery? {
+  claim is_right(result, buyer, slot, window)
+
   // Scenes that weren't chosen come after all that were.
   picture =
     try options(buyer, slot, window).min_by(option => ranks.get(option.scene_id) else ranks.size)
