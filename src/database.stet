@@ -201,5 +201,16 @@ pub Migrations is db.Schema {
         alter table picture add is_withdrawn boolean not null default false
         """,
     ),
+    // `sale_respects_exclusives` reads a note's period, so that has to be what its line paid for.
+    db_rules.always(
+      "note_has_its_lines_period",
+      "note",
+      """
+        exclusive_until is not distinct from (
+          select note.issued_at + nullif(line.exclusive_days, 0) * interval '24 hours'
+          from line where line.id = note.line_id)
+        """,
+    ),
+    db_rules.on_update("note_is_final", "note", "false"),
   ]
 }

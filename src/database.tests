@@ -12,11 +12,11 @@ fn refusal(statement: Sql) -> Text {
   "accepted"
 }
 
-// Note 1 sold scene 1 exclusively to line 1, for tiles 1 and 2. Note 2 sold scene 2 to another
-// customer's line 2, for tile 3.
+// Note 1 sold scene 1 exclusively to line 1, for tiles 1 and 2, and that line still wants tile 4.
+// Note 2 sold scene 2 to another customer's line 2, for tile 3.
 fn with_deliveries(scene: fn()) {
   with_server(() => {
-    _ = order_line(sign_up("ann"), [1, 2], Wanted { max_spread_days: 1, exclusive_days: 5 })
+    _ = order_line(sign_up("ann"), [1, 2, 4], Wanted { max_spread_days: 1, exclusive_days: 5 })
     _ = order_line(sign_up("bo"), [3])
     add_scene("2027-02-10", [1, 2, 3])
     add_scene("2027-02-12", [3], cloud: 10)
@@ -73,5 +73,56 @@ test "the database refuses a sale that clashes with an exclusive one" {
   with_deliveries(() => {
     expect refusal("insert into sale values (1, 2)").contains("sale_respects_exclusives")
     expect refusal("insert into sale values (2, 1)").contains("sale_respects_exclusives")
+  })
+}
+
+// A note with one delivery. As it stands, it's right for line 1's last tile, once scene 3 has that.
+data Sent {
+  line: Int = 1,
+  tile: Text = "4,0",
+  scene: Int = 3,
+  kind: Text = "first",
+  cents: Int = 150,
+  period: Duration? = 120h,
+}
+
+// Saves it as a run would.
+fn delivery(sent: Sent) -> Sql {
+  now = Clock.now()
+  """
+    with sent as (select * from picture where scene_id = {sent.scene} and tile = {sent.tile}),
+    new_note as (
+      insert into note (customer_id, line_id, run_id, issued_at, exclusive_until, cents)
+      select customer_id, id, 1, {now}, {sent.period.map(period => now + period)}, {sent.cents}
+      from line where id = {sent.line}
+      returning id),
+    new_sale as (insert into sale select scene_id, id from sent, new_note),
+    filled as (
+      update slot set state = 'delivered', scene_id = sent.scene_id, taken_on = sent.taken_on
+      from sent where line_id = {sent.line} and slot.tile = sent.tile)
+    insert into delivery
+    select id, {sent.line}, tile, scene_id, taken_on, cloud, sharpness, {sent.kind}, {sent.cents}
+    from sent, new_note
+    """
+}
+
+test "the database refuses a note whose exclusive period isn't its line's" {
+  with_deliveries(() => {
+    add_scene("2027-02-11", [4])
+    for period in [none, some(120h - 1us), some(120h + 1us)] {
+      expect refusal(delivery(Sent { period })).contains("note_has_its_lines_period")
+    }
+
+    expect refusal(delivery(Sent {})) == "accepted"
+  })
+}
+
+test "the database refuses to move an exclusive period" {
+  with_deliveries(() => {
+    reason = refusal("""
+      update note set issued_at = issued_at - interval '24 hours',
+        exclusive_until = exclusive_until - interval '24 hours'
+      """)
+    expect reason.contains("note_is_final")
   })
 }

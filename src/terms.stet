@@ -27,6 +27,14 @@ pub fn Terms.accepts(self, picture: Picture) -> Bool {
 
 pub fn Terms.is_exclusive(self) -> Bool { @exclusive_days > 0 }
 
+// Moments stop in about the year 20,000, which would cut a period short.
+const year_10_000 = Moment.from_seconds(253_402_300_800)
+
 pub fn Terms.exclusive_until(self, delivered_at: Moment) -> Moment? {
+  claim (result is none) == (@exclusive_days == 0)
+  claim if result is some(end) and delivered_at < year_10_000 {
+    end - delivered_at == 24h * @exclusive_days
+  }
+
   if @is_exclusive() { delivered_at + 24h * @exclusive_days } else { none }
 }
