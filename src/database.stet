@@ -212,5 +212,37 @@ pub Migrations is db.Schema {
         """,
     ),
     db_rules.on_update("note_is_final", "note", "false"),
+    db.step(
+      "index_delivery_by_slot",
+      "create index concurrently if not exists delivery_by_slot on delivery (line_id, tile, note_id)",
+    ),
+
+    // A slot holds the picture that was last delivered for it, unless that's been lost to an upheld
+    // complaint. So a wanted or canceled one has had no delivery.
+    db_rules.always(
+      "line_holds_what_was_sent",
+      "line",
+      """
+        not exists (
+          select slot.tile, slot.state, last.scene_id
+          from slot left join lateral (
+            select scene_id from delivery
+            where delivery.line_id = line.id and delivery.tile = slot.tile
+            order by note_id desc limit 1) last on true
+          where slot.line_id = line.id
+            and (slot.state = 'reopened' or slot.scene_id is distinct from last.scene_id)
+          except
+          select unnest(tiles), 'reopened', scene_id from complaint
+          where complaint.line_id = line.id and status = 'upheld')
+        """,
+    ),
+    db_rules.on_update("delivery_is_final", "delivery", "false"),
+    db_rules.on_delete("delivery_is_kept", "delivery", "false"),
+    db_rules.on_update(
+      "canceled_tile_stays_canceled",
+      "slot",
+      "old.state <> 'canceled' or new.state = 'canceled'",
+    ),
+    db_rules.on_delete("slot_is_kept", "slot", "false"),
   ]
 }

@@ -1,7 +1,9 @@
 import keys
 import sql
 import server/scenarios
-import ./helpers { Wanted, add_scene, order_line, send_sql, server_keys, sign_up, with_server }
+import ./helpers {
+  Wanted, add_scene, admin, order_line, send_sql, server_keys, sign_up, with_server,
+}
 
 with scenarios
 with Keys, keys.KeyChecks = server_keys()
@@ -84,6 +86,7 @@ data Sent {
   kind: Text = "first",
   cents: Int = 150,
   period: Duration? = 120h,
+  fills_slot: Bool = true,
 }
 
 // Saves it as a run would.
@@ -99,7 +102,7 @@ fn delivery(sent: Sent) -> Sql {
     new_sale as (insert into sale select scene_id, id from sent, new_note),
     filled as (
       update slot set state = 'delivered', scene_id = sent.scene_id, taken_on = sent.taken_on
-      from sent where line_id = {sent.line} and slot.tile = sent.tile)
+      from sent where line_id = {sent.line} and slot.tile = sent.tile and {sent.fills_slot})
     insert into delivery
     select id, {sent.line}, tile, scene_id, taken_on, cloud, sharpness, {sent.kind}, {sent.cents}
     from sent, new_note
@@ -124,5 +127,85 @@ test "the database refuses to move an exclusive period" {
         exclusive_until = exclusive_until - interval '24 hours'
       """)
     expect reason.contains("note_is_final")
+  })
+}
+
+test "the database refuses a line that doesn't hold what it was last sent" {
+  with_deliveries(() => {
+    add_scene("2027-02-11", [1, 4])
+    retake = Sent { tile: "1,0", kind: "retake", cents: 0 }
+    wrong: List<Sql> = [
+      delivery(Sent { fills_slot: false }),
+      delivery(Sent { ..copy retake, fills_slot: false }),
+      "update slot set state = 'delivered', scene_id = 3, taken_on = '2027-02-11' where tile = '4,0'",
+      "update slot set scene_id = 3, taken_on = '2027-02-11' where tile = '1,0'",
+    ]
+    for statement in wrong {
+      expect refusal(statement).contains("line_holds_what_was_sent")
+    }
+
+    expect refusal(delivery(retake)) == "accepted"
+    back = refusal("update slot set scene_id = 1, taken_on = '2027-02-10' where tile = '1,0'")
+    expect back.contains("line_holds_what_was_sent")
+  })
+}
+
+fn take_away(tile: Str, state: Str) -> Sql {
+  "update slot set state = {state}, scene_id = null, taken_on = null where tile = {tile}"
+}
+
+// Adds a complaint about one picture.
+fn complaint(line: Int, scene: Int, tile: Str) -> Sql {
+  """
+    insert into complaint (customer_id, line_id, scene_id, tiles, reason)
+    select customer_id, id, {scene}, array[{tile}], 'Haze' from line where id = {line}
+    """
+}
+
+test "the database refuses to take a tile away unless a complaint about it is upheld" {
+  with_deliveries(() => {
+    // Of these, one is pending, one dismissed, and the rest are about other tiles, scenes or lines.
+    for (line, scene, tile, verdict) in [
+      (1, 1, "1,0", "dismiss"),
+      (1, 1, "2,0", "uphold"),
+      (1, 2, "1,0", "uphold"),
+      (2, 1, "1,0", "uphold"),
+    ] {
+      send_sql(complaint(line, scene, tile))
+      id = admin().get("/complaints?status=pending").int_at("items.0.id")
+      expect admin().post("/complaints/{id}/{verdict}", "").status() == 200
+    }
+
+    send_sql(complaint(1, 1, "1,0"))
+    for state in ["reopened", "wanted", "canceled"] {
+      expect refusal(take_away("1,0", state)).contains("line_holds_what_was_sent")
+    }
+
+    // A reopened tile has been paid for, and one that was never delivered hasn't.
+    for (tile, state) in [("2,0", "wanted"), ("2,0", "canceled"), ("4,0", "reopened")] {
+      expect refusal(take_away(tile, state)).contains("line_holds_what_was_sent")
+    }
+  })
+}
+
+test "the database refuses to forget a delivery or a tile" {
+  with_deliveries(() => {
+    forget = refusal("""
+      with emptied as ({take_away("1,0", "wanted")})
+      delete from delivery where tile = '1,0'
+      """)
+    expect forget.contains("delivery_is_kept")
+    expect refusal("update delivery set cloud = 1").contains("delivery_is_final")
+    expect refusal("delete from slot where tile = '4,0'").contains("slot_is_kept")
+  })
+}
+
+test "the database refuses a delivery for a canceled tile" {
+  with_deliveries(() => {
+    add_scene("2027-02-11", [4])
+    send_sql(take_away("4,0", "canceled"))
+    expect refusal(delivery(Sent {})).contains("canceled_tile_stays_canceled")
+    expect refusal(delivery(Sent { fills_slot: false })).contains("line_holds_what_was_sent")
+    expect refusal(take_away("4,0", "wanted")).contains("canceled_tile_stays_canceled")
   })
 }
