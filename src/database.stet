@@ -244,5 +244,25 @@ pub Migrations is db.Schema {
       "old.state <> 'canceled' or new.state = 'canceled'",
     ),
     db_rules.on_delete("slot_is_kept", "slot", "false"),
+
+    // A tile's earliest delivery is its `first`, and costs the line's price.
+    db_rules.always(
+      "line_is_billed_at_its_price",
+      "line",
+      """
+        not exists (
+          select 1 from delivery where line_id = line.id
+          group by tile
+          having (array_agg(kind order by note_id))[1] <> 'first' or sum(cents) <> line.tile_cents)
+        """,
+    ),
+
+    // `note_adds_up` missed a delivery that was added to an earlier note.
+    db_rules.always(
+      "note_always_adds_up",
+      "note",
+      "cents = (select sum(cents) from delivery where note_id = note.id)",
+    ),
+    db_rules.drop("note_adds_up"),
   ]
 }

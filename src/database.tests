@@ -45,7 +45,7 @@ test "the database refuses a second charge for a tile" {
   with_deliveries(() => {
     expect refusal(redelivery("first", 100, 100)).contains("billed_once")
     expect refusal(redelivery("replacement", 100, 100)).contains("only_first_is_billed")
-    expect refusal(redelivery("replacement", 0, 100)).contains("note_adds_up")
+    expect refusal(redelivery("replacement", 0, 100)).contains("note_always_adds_up")
     expect refusal(redelivery("replacement", 0, 0)) == "accepted"
   })
 }
@@ -207,5 +207,30 @@ test "the database refuses a delivery for a canceled tile" {
     expect refusal(delivery(Sent {})).contains("canceled_tile_stays_canceled")
     expect refusal(delivery(Sent { fills_slot: false })).contains("line_holds_what_was_sent")
     expect refusal(take_away("4,0", "wanted")).contains("canceled_tile_stays_canceled")
+  })
+}
+
+test "the database refuses a first delivery that isn't billed at its line's price" {
+  with_deliveries(() => {
+    add_scene("2027-02-11", [4])
+    for (kind, cents) in [("first", 149), ("first", 151), ("first", 0), ("replacement", 0)] {
+      expect refusal(delivery(Sent { kind, cents })).contains("line_is_billed_at_its_price")
+    }
+
+    expect refusal("update line set tile_cents = 1").contains("line_is_billed_at_its_price")
+    expect refusal(delivery(Sent {})) == "accepted"
+  })
+}
+
+test "the database refuses a charge that's added to an earlier note" {
+  with_deliveries(() => {
+    add_scene("2027-02-11", [4])
+    reason = refusal("""
+      with new_sale as (insert into sale values (3, 1)),
+      filled as (
+        update slot set state = 'delivered', scene_id = 3, taken_on = '2027-02-11' where tile = '4,0')
+      insert into delivery values (1, 1, '4,0', 3, '2027-02-11', 0, 90, 'first', 150)
+      """)
+    expect reason.contains("note_always_adds_up")
   })
 }
