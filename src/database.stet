@@ -217,8 +217,8 @@ pub Migrations is db.Schema {
       "create index concurrently if not exists delivery_by_slot on delivery (line_id, tile, note_id)",
     ),
 
-    // A slot holds the picture that was last delivered for it, unless that's been lost to an upheld
-    // complaint. So a wanted or canceled one has had no delivery.
+    // A slot holds the picture that was last delivered for it, or is reopened if the line's
+    // complaint about that picture was upheld. So a wanted or canceled one has had no delivery.
     db_rules.always(
       "line_holds_what_was_sent",
       "line",
@@ -233,6 +233,11 @@ pub Migrations is db.Schema {
             and (slot.state = 'reopened' or slot.scene_id is distinct from last.scene_id)
           except
           select unnest(tiles), 'reopened', scene_id from complaint
+          where complaint.line_id = line.id and status = 'upheld')
+        and not exists (
+          select tile, scene_id from slot where slot.line_id = line.id
+          intersect
+          select unnest(tiles), scene_id from complaint
           where complaint.line_id = line.id and status = 'upheld')
         """,
     ),
@@ -264,5 +269,47 @@ pub Migrations is db.Schema {
       "cents = (select sum(cents) from delivery where note_id = note.id)",
     ),
     db_rules.drop("note_adds_up"),
+
+    // These two replace `delivery_meets_limits`. One reads a single scene's rows and the other a
+    // single line's, so orders and new scenes no longer take turns with a run.
+    db_rules.on_insert(
+      "delivery_is_of_a_sound_picture",
+      "delivery",
+      """
+        not exists (
+          select 1 from delivery sent
+          where sent.note_id = new.note_id and sent.scene_id = new.scene_id and (
+            select not is_withdrawn
+              and (taken_on, cloud, sharpness) = (sent.taken_on, sent.cloud, sent.sharpness)
+            from picture where picture.scene_id = new.scene_id and picture.tile = sent.tile
+          ) is not true)
+        """,
+    ),
+    db_rules.always(
+      "line_keeps_limits",
+      "line",
+      """
+        not exists (
+          select 1 from delivery where line_id = line.id and not (
+            taken_on between line.first_day and line.last_day
+            and cloud <= line.max_cloud and sharpness >= line.min_sharpness))
+        """,
+    ),
+    db_rules.drop("delivery_meets_limits"),
+    db.step(
+      "index_complaint_by_scene",
+      "create index concurrently if not exists complaint_by_scene on complaint (scene_id)",
+    ),
+    db_rules.always(
+      "upheld_complaint_withdraws",
+      "complaint",
+      """
+        status <> 'upheld' or not exists (
+          select 1 from picture
+          where scene_id = complaint.scene_id and tile = any(complaint.tiles) and not is_withdrawn)
+        """,
+    ),
+    db_rules.on_update("decision_is_final", "complaint", "old.status = 'pending'"),
+    db_rules.on_delete("complaint_is_kept", "complaint", "false"),
   ]
 }

@@ -59,8 +59,13 @@ test "the database refuses a picture that's outside a line's limits" {
   ]
   limit = limits[each(0..4)]
   with_deliveries(() => {
-    send_sql("update line set {limit} where id = 2")
-    expect refusal(redelivery("replacement", 0, 0)).contains("delivery_meets_limits")
+    expect refusal("update line set {limit} where id = 2").contains("line_keeps_limits")
+
+    add_scene("2027-02-12", [5], cloud: 10)
+    line = order_line(sign_up("cy"), [5])
+    send_sql("update line set {limit} where id = {line}")
+    sent = Sent { line, tile: "5,0", cents: 100, period: none }
+    expect refusal(delivery(sent)).contains("line_keeps_limits")
   })
 }
 
@@ -90,7 +95,7 @@ data Sent {
 }
 
 // Saves it as a run would.
-fn delivery(sent: Sent) -> Sql {
+fn delivery(sent: Sent, description: Sql = "taken_on, cloud, sharpness") -> Sql {
   now = Clock.now()
   """
     with sent as (select * from picture where scene_id = {sent.scene} and tile = {sent.tile}),
@@ -104,7 +109,7 @@ fn delivery(sent: Sent) -> Sql {
       update slot set state = 'delivered', scene_id = sent.scene_id, taken_on = sent.taken_on
       from sent where line_id = {sent.line} and slot.tile = sent.tile and {sent.fills_slot})
     insert into delivery
-    select id, {sent.line}, tile, scene_id, taken_on, cloud, sharpness, {sent.kind}, {sent.cents}
+    select id, {sent.line}, tile, scene_id, {description}, {sent.kind}, {sent.cents}
     from sent, new_note
     """
 }
@@ -232,5 +237,58 @@ test "the database refuses a charge that's added to an earlier note" {
       insert into delivery values (1, 1, '4,0', 3, '2027-02-11', 0, 90, 'first', 150)
       """)
     expect reason.contains("note_always_adds_up")
+  })
+}
+
+test "the database refuses a note that misdescribes a picture" {
+  described: List<Sql> = ["'2027-02-10', 0, 90", "'2027-02-11', 1, 90", "'2027-02-11', 0, 91"]
+  with_deliveries(() => {
+    add_scene("2027-02-11", [4])
+    for description in described {
+      expect refusal(delivery(Sent {}, description)).contains("delivery_is_of_a_sound_picture")
+    }
+  })
+}
+
+test "the database refuses to send a picture again once a complaint about it is upheld" {
+  with_deliveries(() => {
+    add_scene("2027-02-11", [3, 4])
+    _ = order_line(sign_up("cy"), [3])
+    send_sql(complaint(2, 2, "3,0"))
+    unwithdrawn = refusal(
+      "with lost as ({take_away("3,0", "reopened")} and line_id = 2) update complaint set status = 'upheld'"
+    )
+    expect unwithdrawn.contains("upheld_complaint_withdraws")
+    expect admin().post("/complaints/1/uphold", "").status() == 200
+    put_back = refusal("""
+      update slot set state = 'delivered', scene_id = 2, taken_on = '2027-02-12' where line_id = 2
+      """)
+    expect put_back.contains("line_holds_what_was_sent")
+
+    replacement = Sent { line: 2, tile: "3,0", kind: "replacement", cents: 0, period: none }
+    to_another = Sent { line: 3, tile: "3,0", cents: 100, period: none }
+    for (sent, rule) in [
+      (replacement, "line_holds_what_was_sent"),
+      (to_another, "delivery_is_of_a_sound_picture"),
+    ] {
+      expect refusal(delivery(Sent { ..copy sent, scene: 2 })).contains(rule)
+      expect refusal(delivery(sent)) == "accepted"
+    }
+
+    restored = refusal("update picture set is_withdrawn = false")
+    expect restored.contains("upheld_complaint_withdraws")
+  })
+}
+
+test "the database refuses to undo a decision" {
+  with_deliveries(() => {
+    send_sql(complaint(2, 2, "3,0"))
+    _ = admin().post("/complaints/1/uphold", "")
+
+    // Once the tile is replaced, no other rule needs the complaint.
+    add_scene("2027-02-11", [3])
+    helpers.run()
+    expect refusal("update complaint set status = 'dismissed'").contains("decision_is_final")
+    expect refusal("delete from complaint").contains("complaint_is_kept")
   })
 }
