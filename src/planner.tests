@@ -11,6 +11,28 @@ data Scene {
   cloud: Cloud = 0,
   sharpness: Sharpness = 90,
   withdrawn_columns: List<Int> = [],
+  sold: List<Sold> = [],
+}
+
+// An earlier sale of a scene. "Ended" is the very moment of the plan, and "running" just after it.
+table Sold       | customer_id: Int | micros_left: Int? {
+  ours           | 1                | none
+  ours_running   | 1                | 1
+  theirs         | 2                | none
+  theirs_ended   | 2                | 0
+  theirs_running | 3                | 1
+}
+
+fn sales_of(scenes: [Scene]) -> List<Sale> {
+  var sales = List<Sale>()
+  for scene_id, scene in scenes {
+    for sold in scene.sold {
+      exclusive_until = sold.micros_left.map(left => Moment.epoch() + 1us * left)
+      sales.push(Sale { scene_id, customer_id: sold.customer_id, exclusive_until })
+    }
+  }
+
+  sales
 }
 
 // A tile's column is its position in `states`, and a scene's id is its position in `scenes`.
@@ -41,7 +63,7 @@ fn planned(states: [State], scenes: [Scene], terms: Terms = usual) -> List<Deliv
   plan(
     Line { customer_id: 1, terms, tile_cents: 100 },
     slots_of(states, scenes),
-    [],
+    sales_of(scenes),
     Moment.epoch(),
   )
 }
@@ -120,46 +142,77 @@ test "a line only moves to new dates if it loses no tile and gains one" {
 // These have few values, on both sides of the limits, so that scenes often overlap and tie.
 type FewDays = Int where 1 <= it <= 7
 type FewClouds = Int where 18 <= it <= 21
-data Sketch { covers: [Bool; 5], day: FewDays, cloud: FewClouds }
+type Column = Int where 0 <= it <= 4
 
-fn Sketch.scene(self) -> Scene {
-  Scene { columns: [0, 1, 2, 3, 4].filter(x => @covers[x]), day: @day, cloud: @cloud }
+data Sketch {
+  covers: [Bool; 5],
+  day: FewDays,
+  cloud: FewClouds,
+  withdrawn: Column?,
+  sold: (Sold?, Sold?),
 }
 
-test "the choice of scenes agrees with counting afresh at each step" (sketches: List<Sketch>) {
+fn Sketch.scene(self) -> Scene {
+  columns = [0, 1, 2, 3, 4].filter(x => @covers[x])
+  Scene {
+    columns,
+    day: @day,
+    cloud: @cloud,
+    withdrawn_columns: columns.filter(x => @withdrawn == x),
+    sold: [@sold.0, @sold.1].filter_map(sold => sold),
+  }
+}
+
+// The columns that the models may take from a scene.
+fn Scene.usable_columns(self, is_exclusive: Bool) -> List<Int> {
+  is_barred = @sold.has(:theirs_running)
+    or (is_exclusive and (@sold.has(:theirs) or @sold.has(:theirs_ended)))
+  if is_barred or @day < 2 or @cloud > 20 { return [] }
+  @columns.filter(x => not @withdrawn_columns.has(x))
+}
+
+type Start = wanted | delivered | reopened
+
+test "the choice of scenes agrees with counting afresh at each step" (
+  sketches: List<Sketch>,
+  starts: [Start; 5],
+  is_exclusive: Bool,
+) {
   scenes = sketches.map(sketch => sketch.scene())
   var model: List<Text> = ["-", "-", "-", "-", "-"]
   for _ in 0..5 {
+    needed = [0, 1, 2, 3, 4].filter(x => model[x] == "-" and starts[x] != :delivered)
+    gains = scenes.map(scene => scene.usable_columns(is_exclusive).filter(x => needed.has(x)))
     var scores = List<(Int, Int, Int, Int)>()
-    for id, scene in scenes {
-      gain = scene.columns.count(x => model[x] == "-")
-      if scene.day >= 2 and scene.cloud <= 20 { scores.push((-gain, scene.cloud, -scene.day, id)) }
-    }
-
+    for id, scene in scenes { scores.push((-gains[id].size, scene.cloud, -scene.day, id)) }
     (_, _, _, best) = scores.min() else break
-    for x in scenes[best].columns {
-      if model[x] == "-" { model[x] = "{best}" }
-    }
+    for x in gains[best] { model[x] = "{best}" }
   }
 
-  expect chosen(wanted(5), scenes) == model.join(" ")
+  states = starts.map(start => match start {
+    :wanted => State.wanted
+    :delivered => :delivered(march(9))
+    :reopened => :reopened
+  })
+
+  terms = Terms { ..usual, exclusive_days: if is_exclusive { 1 } else { 0 } }
+  expect chosen(states, scenes, terms) == model.join(" ")
 }
 
 type FewSpreads = Int where 0 <= it <= 3
 
 // Tries every window, and returns the most tiles that one covers, and how many it can then leave
 // alone.
-fn best_outcome(held: [Int?], scenes: [Scene], spread: Int) -> (Int, Int) {
+fn best_outcome(held: [Int?], scenes: [Scene], spread: Int, is_exclusive: Bool) -> (Int, Int) {
   var best = (0, 0)
   for start in 0..=7 {
-    usable =
-      scenes.filter(scene => max(start, 2) <= scene.day <= start + spread and scene.cloud <= 20)
+    inside = scenes.filter(scene => start <= scene.day <= start + spread)
     var covered = 0, kept = 0, lost = 0
     for x, day in held {
       if day is some(taken) and start <= taken <= start + spread {
         covered += 1
         kept += 1
-      } else if usable.any(scene => scene.columns.has(x)) {
+      } else if inside.any(scene => scene.usable_columns(is_exclusive).has(x)) {
         covered += 1
       } else if day is not none {
         lost += 1
@@ -172,22 +225,33 @@ fn best_outcome(held: [Int?], scenes: [Scene], spread: Int) -> (Int, Int) {
   best
 }
 
+// Before the night's scenes come in, a complaint about one tile may be upheld.
+data Night { upheld: Column?, sketches: List<Sketch> }
+
 test "each night covers as much as any window could, with the fewest retakes" (
-  nights: List<List<Sketch>>,
+  nights: List<Night>,
   spread: FewSpreads,
+  is_exclusive: Bool,
 ) {
-  var scenes = List<Scene>(), states = wanted(5), paid = 0
+  terms = Terms { ..within(spread), exclusive_days: if is_exclusive { 1 } else { 0 } }
+  var scenes = List<Scene>(), states = wanted(5), scene_held = Map<Int, Int>(), paid = 0
   for night in nights {
-    scenes += night.map(sketch => sketch.scene())
+    if night.upheld is some(x) and scene_held.swap_remove(x) is some(scene_id) {
+      states[x] = :reopened
+      scenes[scene_id].withdrawn_columns.push(x)
+    }
+
+    scenes += night.sketches.map(sketch => sketch.scene())
     held = states.map(state => if state is :delivered(date) { some(Int(date.day)) } else { none })
-    deliveries = planned(states, scenes, within(spread)).filter_map(sent => sent)
+    deliveries = planned(states, scenes, terms).filter_map(sent => sent)
     for sent in deliveries {
       states[sent.tile.x] = :delivered(sent.picture.taken_on)
+      scene_held[sent.tile.x] = sent.picture.scene_id
       paid += sent.cents
     }
 
     covered = states.count(state => state is :delivered(_))
-    expect (covered, covered - deliveries.size) == best_outcome(held, scenes, spread)
-    expect paid == 100 * covered
+    expect (covered, covered - deliveries.size) == best_outcome(held, scenes, spread, is_exclusive)
+    expect paid == 100 * states.count(state => state is not :wanted)
   }
 }
