@@ -1,0 +1,210 @@
+// Draws a whole history, sends it to the server, and compares what comes back with ledger.tests.
+import json { Json }
+import keys
+import random { Rng }
+import time { Date }
+import server/scenarios { Reply, TestClient }
+import ./helpers { admin, server_keys, sign_up, with_server }
+import ./ledger { Bill, Ledger, Line, Note, Quality, Scene, Slot, Terms, after }
+
+with scenarios
+with Keys, keys.KeyChecks = server_keys()
+
+data World {
+  rng: Rng,
+  ledger: Ledger,
+  customers: List<TestClient>,
+  tile_cents: Int = 100,
+  exclusive_day_cents: Int = 10,
+}
+
+// The admin's account is 1.
+const first_customer_id = 2
+
+fn World.customer(self, id: Int) -> TestClient { @customers[id - first_customer_id] }
+fn World.pick<T: Copy>(edit self, items: [T]) -> T { @rng.choice(items) else panic("no items") }
+
+data Page<T> { items: List<T> }
+Page<T: Json> is Json
+
+fn items<T: Json + Owned>(reply: Reply) -> List<T> { json.decode<Page<T>>(reply.body).items }
+
+// ## Steps
+// There are few tiles, days and qualities, so that scenes overlap and fall on both sides of limits.
+
+fn World.draw_tiles(edit self) -> List<Text> {
+  count = @rng.between(1, 4)
+  helpers.tiles(@rng.sample([0, 1, 2, 3], count).sorted())
+}
+
+fn World.draw_terms(edit self) -> Terms {
+  first_day = after(@ledger.today, @rng.between(-4, 0))
+  Terms {
+    first_day,
+    last_day: after(first_day, @pick([1, 4, 6, 9, 20])),
+    max_cloud: @pick([10, 20]),
+    min_sharpness: @pick([50, 60]),
+    max_spread_days: @pick([none, none, some(0), some(1), some(2)]),
+    exclusive_days: @pick([0, 0, 0, 0, 1, 2]),
+  }
+}
+
+data NewLine is Json { tiles: List<Text>, terms: Terms }
+
+fn World.order(edit self) {
+  customer_id = first_customer_id + @rng.below(@customers.size)
+  var lines = List<NewLine>()
+  for _ in 0..@pick([1, 1, 2]) {
+    lines.push(NewLine { tiles: @draw_tiles(), terms: @draw_terms() })
+  }
+
+  body = json.object().put("reference", "order {@ledger.lines.size}").put("lines", lines).finish()
+  reply = @customer(customer_id).post("/orders", body)
+  for i, line in lines {
+    @ledger.lines.push(Line {
+      id: reply.int_at("lines.{i}.id"),
+      customer_id,
+      terms: line.terms,
+      price: @tile_cents + @exclusive_day_cents * line.terms.exclusive_days,
+      slots: line.tiles.map(tile => Slot { tile }),
+    })
+  }
+}
+
+fn World.add_scene(edit self) {
+  taken_on = after(@ledger.today, -@pick([0, 0, 1, 2, 4]))
+  var pictures = List<Quality>()
+  for tile in @draw_tiles() {
+    cloud = @pick([0, 0, 10, 10, 11, 20, 21])
+    pictures.push(Quality { tile, cloud, sharpness: @pick([90, 90, 60, 60, 59, 50, 49]) })
+  }
+
+  body = json.object()
+    .put("name", "scene {@ledger.scenes.size}")
+    .put("taken_on", taken_on)
+    .put("pictures", pictures)
+    .finish()
+  @ledger.scenes.push(Scene { id: admin().post("/scenes", body).int_at("id"), taken_on, pictures })
+}
+
+data Listed is Json { id: Int }
+
+fn World.run(edit self) {
+  id = admin().post("/runs", "").int_at("id")
+  helpers.await_run(id)
+  listed = items<Listed>(admin().get("/notes?run_id={id}"))
+  @ledger.judge_run(listed.map(one => json.decode<Note>(admin().get("/notes/{one.id}").body)))
+}
+
+fn World.pass_day(edit self) {
+  scenarios.move_clock(24h)
+  @ledger.today = after(@ledger.today, 1)
+}
+
+fn World.change_prices(edit self) {
+  @tile_cents = @pick([0, 70, 100])
+  @exclusive_day_cents = @pick([0, 3, 10])
+  body = json.object()
+    .put("tile_cents", @tile_cents)
+    .put("exclusive_day_cents", @exclusive_day_cents)
+    .finish()
+  expect admin().put("/tariff", body).status() == 200
+}
+
+table Step      | weight: F64 {
+  order         | 3.0
+  add_scene     | 6.0
+  run           | 4.0
+  pass_day      | 2.0
+  change_prices | 0.5
+}
+
+fn World.take_step(edit self) {
+  match Step.all[@rng.weighted(Step.all.map(step => step.weight)) else panic("steps have weight")] {
+    :order => @order()
+    :add_scene => @add_scene()
+    :run => @run()
+    :pass_day => @pass_day()
+    :change_prices => @change_prices()
+  }
+}
+
+// ## What the server shows
+
+data SlotView is Json { tile: Text, state: Text, scene_id: Int?, taken_on: Date? }
+
+fn World.compare_line(self, line: Line) {
+  shown = items<SlotView>(@customer(line.customer_id).get("/lines/{line.id}/tiles"))
+  expect shown == line.slots.map(slot => SlotView {
+    tile: slot.tile,
+    state: if slot.held is not none { "delivered" } else { "wanted" },
+    scene_id: slot.held?.scene_id,
+    taken_on: slot.held?.taken_on,
+  })
+}
+
+fn World.compare_bills(edit self) {
+  first_day = after(@ledger.today, -@pick([0, 1, 2, 30]))
+  last_day = after(first_day, @pick([0, 1, 30]))
+  path = "/bills?first_day={first_day}&last_day={last_day}"
+  bills = @ledger.bills(first_day, last_day)
+  expect items<Bill>(admin().get(path)) == bills
+
+  id = first_customer_id + @rng.below(@customers.size)
+  expect items<Bill>(@customer(id).get(path)) == bills.filter(bill => bill.customer_id == id)
+}
+
+// The promises in SPEC.md, judged from the notes alone, and not by the ledger's idea of a good run.
+fn expect_no_harm(ledger: Ledger) {
+  for line in ledger.lines {
+    var latest = Map<Text, Date>(), paid = 0
+    for one in ledger.notes.filter(one => one.note.line_id == line.id) {
+      paid += one.note.cents
+      for sent in one.deliveries { latest[sent.tile] = sent.picture.taken_on }
+      days = latest.values().map(day => Int(day.day_number()))
+      if line.terms.max_spread_days is some(spread) {
+        expect days.all(a => days.all(b => a - b <= spread))
+      }
+    }
+
+    expect paid == line.price * latest.size
+  }
+
+  for ours in ledger.notes {
+    days = ledger.line(ours.note.line_id).terms.exclusive_days
+    for theirs in ledger.notes {
+      if days > 0
+          and theirs.note.customer_id != ours.note.customer_id
+          and theirs.deliveries.any(sent => ours.has_scene(sent.picture.scene_id)) {
+        expect theirs.note.issued_at >= ours.note.issued_at + 24h * days
+      }
+    }
+  }
+}
+
+// Returns the ledger at the end.
+fn play(seed: u64, steps: Int) -> Ledger {
+  var world = World {
+    rng: random.new(seed),
+    ledger: Ledger { today: time.date(Clock.now()) },
+    customers: ["ann", "bo", "cy"].map(name => sign_up(name)),
+  }
+
+  for _ in 0..steps {
+    before = copy world.ledger.lines
+    world.take_step()
+    world.compare_bills()
+    for i, line in world.ledger.lines {
+      if before.get(i) != line { world.compare_line(line) }
+    }
+  }
+
+  for line in world.ledger.lines { world.compare_line(line) }
+  expect_no_harm(world.ledger)
+  world.ledger
+}
+
+test "the server agrees with the ledger over a whole history" (seed: u64) {
+  set_time_limit(5m)
+  with_server(() => { _ = play(seed, 50) })
+}

@@ -1,0 +1,160 @@
+// A slow model of the service for history.tests, written from NOTES.md. It uses none of the
+// service's code or types. It doesn't break ties between scenes, so it's told what each run sent,
+// and judges that.
+import json { Json }
+import time { Date }
+
+pub data Terms {
+  first_day: Date,
+  last_day: Date,
+  max_cloud: Int,
+  min_sharpness: Int,
+  max_spread_days: Int?,
+  exclusive_days: Int,
+}
+
+pub Terms is Json
+
+pub data Quality { tile: Text, cloud: Int, sharpness: Int }
+pub Quality is Json
+
+pub data Scene { id: Int, taken_on: Date, pictures: List<Quality> }
+pub data Slot { tile: Text, held: Picture? = none }
+pub data Line { id: Int, customer_id: Int, terms: Terms, price: Int, slots: List<Slot> }
+
+// These are as the service sends them.
+pub data Picture { scene_id: Int, taken_on: Date, cloud: Int, sharpness: Int }
+pub data Delivery { tile: Text, picture: Picture, kind: Text, cents: Int }
+
+pub data Heading {
+  customer_id: Int,
+  line_id: Int,
+  issued_at: Moment,
+  exclusive_until: Moment?,
+  cents: Int,
+}
+
+pub data Note { note: Heading, deliveries: List<Delivery> }
+pub Note is Json
+
+pub data Bill { customer_id: Int, notes: Int, cents: Int }
+pub Bill is Json
+
+pub data Ledger {
+  today: Date,
+  scenes: List<Scene> = [],
+  lines: List<Line> = [],
+  notes: List<Note> = [],
+}
+
+pub fn after(day: Date, days: Int) -> Date { day.plus_days(days) else panic("it's about 2027") }
+
+pub fn Note.has_scene(self, scene_id: Int) -> Bool {
+  @deliveries.any(sent => sent.picture.scene_id == scene_id)
+}
+
+pub fn Ledger.line(self, id: Int) -> read Line {
+  @lines.first_where(line => line.id == id) else panic("there's no line {id}")
+}
+
+// A history takes only seconds of each day, so a period is over by any run on its last date.
+fn Ledger.is_barred(self, line: Line, scene_id: Int) -> Bool {
+  @notes.any(earlier => {
+    end = after(time.date(earlier.note.issued_at), @line(earlier.note.line_id).terms.exclusive_days)
+    earlier.note.customer_id != line.customer_id
+      and earlier.has_scene(scene_id)
+      and (line.terms.exclusive_days > 0 or @today < end)
+  })
+}
+
+// The pictures of a tile that the line may be sent now.
+fn Ledger.offers(self, line: Line, tile: Str) -> List<Picture> {
+  var found = List<Picture>()
+  for scene in @scenes {
+    Quality { tile: _, cloud, sharpness } =
+      scene.pictures.first_where(one => one.tile == tile) else continue
+    if scene.taken_on < line.terms.first_day or scene.taken_on > line.terms.last_day { continue }
+    if cloud > line.terms.max_cloud or sharpness < line.terms.min_sharpness { continue }
+    if @is_barred(line, scene.id) { continue }
+    found.push(Picture { scene_id: scene.id, taken_on: scene.taken_on, cloud, sharpness })
+  }
+
+  found
+}
+
+// Tries every window of dates, and returns the most tiles that the line could hold without losing
+// one, and how many of them it could then keep as they are.
+fn Ledger.best_outcome(self, line: Line) -> (Int, Int) {
+  var best = (0, 0)
+  for start in line.terms.first_day.through(line.terms.last_day) {
+    end = line.terms.max_spread_days.map(days => after(start, days)) else line.terms.last_day
+    var covered = 0, kept = 0, lost = 0
+    for slot in line.slots {
+      if slot.held is some(held) and start <= held.taken_on <= end {
+        covered += 1
+        kept += 1
+      } else if @offers(line, slot.tile).any(offer => start <= offer.taken_on <= end) {
+        covered += 1
+      } else if slot.held is not none {
+        lost += 1
+      }
+    }
+
+    if lost == 0 { best = max(best, (covered, kept)) }
+  }
+
+  best
+}
+
+// Takes a run's notes in the order of their ids.
+pub fn Ledger.judge_run(edit self, notes: [Note]) {
+  var next = 0
+  for is_exclusive in [true, false] {
+    for i in 0..@lines.size {
+      if (@lines[i].terms.exclusive_days > 0) != is_exclusive { continue }
+      best = @best_outcome(@lines[i])
+      var sent = 0
+      if notes.get(next) is some(note) and note.note.line_id == @lines[i].id {
+        @judge_note(i, note)
+        sent = note.deliveries.size
+        next += 1
+      }
+
+      held = @lines[i].slots.count(slot => slot.held is not none)
+      expect (held, held - sent) == best
+    }
+  }
+
+  expect next == notes.size
+}
+
+fn Ledger.judge_note(edit self, line_index: Int, note: Note) {
+  line = copy @lines[line_index]
+  (heading, days) = (note.note, line.terms.exclusive_days)
+  expect heading.customer_id == line.customer_id and time.date(heading.issued_at) == @today
+  expect heading.exclusive_until
+    == if days > 0 { some(heading.issued_at + 24h * days) } else { none }
+  expect not note.deliveries.is_empty() and heading.cents == note.deliveries.sum(sent => sent.cents)
+  for sent in note.deliveries {
+    edit slot = @lines[line_index].slots.first_where(one => one.tile == sent.tile)
+      else panic("line {line.id} has no tile {sent.tile}")
+    expect (sent.kind, sent.cents)
+      == if slot.held is not none { ("retake", 0) } else { ("first", line.price) }
+    slot.held = sent.picture
+    expect @offers(line, sent.tile).has(sent.picture)
+  }
+
+  @notes.push(note)
+}
+
+pub fn Ledger.bills(self, first_day: Date, last_day: Date) -> List<Bill> {
+  issued = @notes.filter(one => first_day <= time.date(one.note.issued_at) <= last_day)
+  issued
+    .group_by(one => one.note.customer_id)
+    .map((customer_id, notes) => Bill {
+      customer_id,
+      notes: notes.size,
+      cents: notes.sum(one => one.note.cents),
+    })
+    .sorted_by(bill => bill.customer_id)
+}
