@@ -5,7 +5,7 @@ import random { Rng }
 import time { Date }
 import server/scenarios { Reply, TestClient }
 import ./helpers { admin, server_keys, sign_up, with_server }
-import ./ledger { Bill, Ledger, Line, Note, Quality, Scene, Slot, Terms, after }
+import ./ledger { Bill, Complaint, Gap, Ledger, Line, Note, Quality, Scene, Slot, Terms, after }
 
 with scenarios
 with Keys, keys.KeyChecks = server_keys()
@@ -111,12 +111,69 @@ fn World.change_prices(edit self) {
   expect admin().put("/tariff", body).status() == 200
 }
 
+// It's about some tiles of an earlier note, which the line may not hold any more.
+fn World.complain(edit self) {
+  note = @rng.choice(@ledger.notes) else return
+  count = @rng.between(1, min(2, note.deliveries.size))
+  about = @rng.sample(note.deliveries, count)
+  complaint = Complaint {
+    id: 0,
+    line_id: note.note.line_id,
+    scene_id: about[0].picture.scene_id,
+    tiles: about.map(sent => copy sent.tile),
+  }
+
+  body = json.object()
+    .put("line_id", complaint.line_id)
+    .put("scene_id", complaint.scene_id)
+    .put("tiles", complaint.tiles)
+    .put("reason", "Haze")
+    .finish()
+  reply = @customer(note.note.customer_id).post("/complaints", body)
+  if @ledger.objection(complaint) is some(code) {
+    expect reply.status() == 409 and reply.contains(code)
+  } else {
+    @ledger.complaints.push(Complaint { ..complaint, id: reply.int_at("id") })
+  }
+}
+
+fn World.decide(edit self) {
+  if @ledger.complaints.is_empty() { return }
+
+  // Mostly the oldest that's pending, and otherwise any.
+  any_index = @rng.below(@ledger.complaints.size)
+  oldest = @ledger.complaints.find_where(one => one.status == "pending") else any_index
+  index = @pick([oldest, oldest, oldest, any_index])
+  is_upheld = @rng.chance(0.8)
+  verdict = if is_upheld { "uphold" } else { "dismiss" }
+  status = admin().post("/complaints/{@ledger.complaints[index].id}/{verdict}", "").status()
+  is_pending = @ledger.complaints[index].status == "pending"
+  expect status == if is_pending { 200 } else { 409 }
+  if is_pending { @ledger.decide(index, is_upheld) }
+  expect items<Complaint>(admin().get("/complaints?limit=50")) == @ledger.complaints
+}
+
+// Any customer tries, but only the line's own may.
+fn World.cancel(edit self) {
+  if @ledger.lines.is_empty() { return }
+
+  index = @rng.below(@ledger.lines.size)
+  (id, owner) = (@ledger.lines[index].id, @ledger.lines[index].customer_id)
+  caller = @pick([owner, first_customer_id])
+  expect @customer(caller).post("/lines/{id}/cancel", "").status()
+    == if caller == owner { 200 } else { 404 }
+  if caller == owner { @ledger.lines[index].cancel() }
+}
+
 table Step      | weight: F64 {
   order         | 3.0
   add_scene     | 6.0
   run           | 4.0
   pass_day      | 2.0
   change_prices | 0.5
+  complain      | 3.0
+  decide        | 2.5
+  cancel        | 1.0
 }
 
 fn World.take_step(edit self) {
@@ -126,6 +183,9 @@ fn World.take_step(edit self) {
     :run => @run()
     :pass_day => @pass_day()
     :change_prices => @change_prices()
+    :complain => @complain()
+    :decide => @decide()
+    :cancel => @cancel()
   }
 }
 
@@ -137,10 +197,21 @@ fn World.compare_line(self, line: Line) {
   shown = items<SlotView>(@customer(line.customer_id).get("/lines/{line.id}/tiles"))
   expect shown == line.slots.map(slot => SlotView {
     tile: slot.tile,
-    state: if slot.held is not none { "delivered" } else { "wanted" },
+    state: slot.state(),
     scene_id: slot.held?.scene_id,
     taken_on: slot.held?.taken_on,
   })
+
+  if line.terms.max_spread_days is some(spread) {
+    days = shown.filter_map(slot => slot.taken_on)
+    expect days.all(one => days.all(other => one <= after(other, spread)))
+  }
+
+  summary = @customer(line.customer_id).get("/lines/{line.id}")
+  expect summary.text_at("status") == line.status(@ledger.today)
+  for state in ["wanted", "delivered", "reopened", "canceled"] {
+    expect summary.int_at("tiles.{state}") == line.slots.count(slot => slot.state() == state)
+  }
 }
 
 fn World.compare_bills(edit self) {
@@ -154,20 +225,13 @@ fn World.compare_bills(edit self) {
   expect items<Bill>(@customer(id).get(path)) == bills.filter(bill => bill.customer_id == id)
 }
 
-// The promises in SPEC.md, judged from the notes alone, and not by the ledger's idea of a good run.
+// Nobody pays twice, or shares an exclusive scene. This goes by the notes alone, and not by the
+// ledger's idea of a good run.
 fn expect_no_harm(ledger: Ledger) {
   for line in ledger.lines {
-    var latest = Map<Text, Date>(), paid = 0
-    for one in ledger.notes.filter(one => one.note.line_id == line.id) {
-      paid += one.note.cents
-      for sent in one.deliveries { latest[sent.tile] = sent.picture.taken_on }
-      days = latest.values().map(day => Int(day.day_number()))
-      if line.terms.max_spread_days is some(spread) {
-        expect days.all(a => days.all(b => a - b <= spread))
-      }
-    }
-
-    expect paid == line.price * latest.size
+    notes = ledger.notes.filter(one => one.note.line_id == line.id)
+    ever_sent = Set.of(notes.flat_map(one => one.deliveries.map(sent => copy sent.tile)))
+    expect notes.sum(one => one.note.cents) == line.price * ever_sent.size
   }
 
   for ours in ledger.notes {
@@ -194,6 +258,7 @@ fn play(seed: u64, steps: Int) -> Ledger {
     before = copy world.ledger.lines
     world.take_step()
     world.compare_bills()
+    expect items<Gap>(admin().get("/gaps?limit=50")) == world.ledger.gaps()
     for i, line in world.ledger.lines {
       if before.get(i) != line { world.compare_line(line) }
     }
@@ -206,5 +271,25 @@ fn play(seed: u64, steps: Int) -> Ledger {
 
 test "the server agrees with the ledger over a whole history" (seed: u64) {
   set_time_limit(5m)
-  with_server(() => { _ = play(seed, 50) })
+  with_server(() => { _ = play(seed, 60) })
+}
+
+// If this fails after a change to the steps, find another seed, and see that it isn't hard to.
+test "a history reaches the hard cases" {
+  set_time_limit(5m)
+  with_server(() => {
+    ledger = play(6, 60)
+    for kind in ["first", "replacement", "retake"] {
+      expect ledger.notes.any(note => note.deliveries.any(sent => sent.kind == kind))
+    }
+
+    expect ledger.lines.any(line => line.slots.any(slot => slot.is_canceled))
+    expect ledger.gaps().any(gap => not gap.retake.is_empty())
+    expect ledger.notes.any(ours => {
+      ours.note.exclusive_until is not none and ledger.notes.any(theirs => {
+        theirs.note.customer_id != ours.note.customer_id
+          and theirs.deliveries.any(sent => ours.has_scene(sent.picture.scene_id))
+      })
+    })
+  })
 }

@@ -19,8 +19,25 @@ pub data Quality { tile: Text, cloud: Int, sharpness: Int }
 pub Quality is Json
 
 pub data Scene { id: Int, taken_on: Date, pictures: List<Quality> }
-pub data Slot { tile: Text, held: Picture? = none }
+
+pub data Slot {
+  tile: Text,
+  held: Picture? = none,
+  is_paid: Bool = false,
+  is_canceled: Bool = false,
+}
+
 pub data Line { id: Int, customer_id: Int, terms: Terms, price: Int, slots: List<Slot> }
+
+pub data Complaint {
+  id: Int,
+  line_id: Int,
+  scene_id: Int,
+  tiles: List<Text>,
+  status: Text = "pending",
+}
+
+pub Complaint is Json
 
 // These are as the service sends them.
 pub data Picture { scene_id: Int, taken_on: Date, cloud: Int, sharpness: Int }
@@ -40,14 +57,48 @@ pub Note is Json
 pub data Bill { customer_id: Int, notes: Int, cents: Int }
 pub Bill is Json
 
+pub data Gap {
+  line_id: Int,
+  deadline: Date,
+  value_cents: Int,
+  cents_per_day: Int,
+  missing: List<Text>,
+  retake: List<Text>,
+}
+
+pub Gap is Json
+
 pub data Ledger {
   today: Date,
   scenes: List<Scene> = [],
   lines: List<Line> = [],
   notes: List<Note> = [],
+  complaints: List<Complaint> = [],
 }
 
 pub fn after(day: Date, days: Int) -> Date { day.plus_days(days) else panic("it's about 2027") }
+
+pub fn Slot.state(self) -> Text {
+  if @is_canceled { return "canceled" }
+  if @held is not none { return "delivered" }
+  if @is_paid { "reopened" } else { "wanted" }
+}
+
+fn Line.missing(self) -> List<Text> {
+  @slots.filter(slot => slot.held is none and not slot.is_canceled).map(slot => copy slot.tile)
+}
+
+pub fn Line.status(self, today: Date) -> Text {
+  if not @missing().is_empty() {
+    return if today > @terms.last_day { "expired" } else { "open" }
+  }
+
+  if @slots.any(slot => slot.is_canceled) { "canceled" } else { "complete" }
+}
+
+pub fn Line.cancel(edit self) {
+  for edit slot in @slots { slot.is_canceled = not slot.is_paid }
+}
 
 pub fn Note.has_scene(self, scene_id: Int) -> Bool {
   @deliveries.any(sent => sent.picture.scene_id == scene_id)
@@ -67,6 +118,12 @@ fn Ledger.is_barred(self, line: Line, scene_id: Int) -> Bool {
   })
 }
 
+fn Ledger.is_withdrawn(self, scene_id: Int, tile: Str) -> Bool {
+  @complaints.any(
+    one => one.status == "upheld" and one.scene_id == scene_id and one.tiles.has(tile)
+  )
+}
+
 // The pictures of a tile that the line may be sent now.
 fn Ledger.offers(self, line: Line, tile: Str) -> List<Picture> {
   var found = List<Picture>()
@@ -75,7 +132,7 @@ fn Ledger.offers(self, line: Line, tile: Str) -> List<Picture> {
       scene.pictures.first_where(one => one.tile == tile) else continue
     if scene.taken_on < line.terms.first_day or scene.taken_on > line.terms.last_day { continue }
     if cloud > line.terms.max_cloud or sharpness < line.terms.min_sharpness { continue }
-    if @is_barred(line, scene.id) { continue }
+    if @is_barred(line, scene.id) or @is_withdrawn(scene.id, tile) { continue }
     found.push(Picture { scene_id: scene.id, taken_on: scene.taken_on, cloud, sharpness })
   }
 
@@ -89,7 +146,7 @@ fn Ledger.best_outcome(self, line: Line) -> (Int, Int) {
   for start in line.terms.first_day.through(line.terms.last_day) {
     end = line.terms.max_spread_days.map(days => after(start, days)) else line.terms.last_day
     var covered = 0, kept = 0, lost = 0
-    for slot in line.slots {
+    for slot in line.slots.filter(one => not one.is_canceled) {
       if slot.held is some(held) and start <= held.taken_on <= end {
         covered += 1
         kept += 1
@@ -138,9 +195,12 @@ fn Ledger.judge_note(edit self, line_index: Int, note: Note) {
   for sent in note.deliveries {
     edit slot = @lines[line_index].slots.first_where(one => one.tile == sent.tile)
       else panic("line {line.id} has no tile {sent.tile}")
-    expect (sent.kind, sent.cents)
-      == if slot.held is not none { ("retake", 0) } else { ("first", line.price) }
+    expect (slot.state(), sent.kind, sent.cents) is ("delivered", "retake", 0)
+      | ("reopened", "replacement", 0)
+      | ("wanted", "first", _)
+    expect slot.is_paid or sent.cents == line.price
     slot.held = sent.picture
+    slot.is_paid = true
     expect @offers(line, sent.tile).has(sent.picture)
   }
 
@@ -157,4 +217,66 @@ pub fn Ledger.bills(self, first_day: Date, last_day: Date) -> List<Bill> {
       cents: notes.sum(one => one.note.cents),
     })
     .sorted_by(bill => bill.customer_id)
+}
+
+// Returns the code with which the service has to refuse the complaint, if any.
+pub fn Ledger.objection(self, new: Complaint) -> Text? {
+  slots = @line(new.line_id).slots
+  if not new.tiles.all(
+    tile => slots.any(slot => slot.tile == tile and slot.held?.scene_id == new.scene_id)
+  ) {
+    return "not_held"
+  }
+
+  is_repeat = @complaints.any(old => {
+    (old.line_id, old.scene_id) == (new.line_id, new.scene_id)
+      and old.status == "pending"
+      and old.tiles.any(tile => new.tiles.has(tile))
+  })
+
+  if is_repeat { "already_pending" } else { none }
+}
+
+pub fn Ledger.decide(edit self, index: Int, is_upheld: Bool) {
+  @complaints[index].status = if is_upheld { "upheld" } else { "dismissed" }
+  if not is_upheld { return }
+
+  complaint = copy @complaints[index]
+  for edit line in @lines {
+    if line.id != complaint.line_id { continue }
+    for edit slot in line.slots {
+      if complaint.tiles.has(slot.tile) and slot.held?.scene_id == complaint.scene_id {
+        slot.held = none
+      }
+    }
+  }
+}
+
+fn Slot.fits_with(self, day: Date, terms: Terms) -> Bool {
+  held = @held else return true
+  spread = terms.max_spread_days else return true
+  day <= after(held.taken_on, spread)
+}
+
+pub fn Ledger.gaps(self) -> List<Gap> {
+  var ranked = List<(F64, Gap)>()
+  for line in @lines.filter(line => line.status(@today) == "open") {
+    days = @today.through(line.terms.last_day)
+    deadline = days.last_where(day => line.slots.all(slot => slot.fits_with(day, line.terms)))
+      else line.terms.last_day
+    (value_cents, days_left) = (line.price * line.missing().size, @today.through(deadline).size)
+    stale = line.slots.filter(slot => not slot.fits_with(deadline, line.terms))
+    gap = Gap {
+      line_id: line.id,
+      deadline,
+      value_cents,
+      cents_per_day: value_cents / days_left,
+      missing: line.missing(),
+      retake: stale.map(slot => copy slot.tile),
+    }
+
+    ranked.push((F64(value_cents) / F64(days_left), gap))
+  }
+
+  ranked.sorted_by(((rate, gap)) => (-rate, gap.deadline, gap.line_id)).map(((_, gap)) => copy gap)
 }
