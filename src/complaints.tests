@@ -93,3 +93,20 @@ test "a replacement keeps to the spread, and a late decision leaves a retake alo
     expect held(1) == "2 3 -" and charges(ann) == [200, 0]
   })
 }
+
+test "when a decision races a run, nobody is sent the picture after it's upheld" {
+  delay = 20ms * each(0..=10)
+  with_server(() => {
+    ann = served_customer()
+    _ = helpers.complain(ann, 1, 1, [2])
+    bo = sign_up("bo")
+    line = order_line(bo, [2])
+    run_id = admin().post("/runs", "").int_at("id")
+    scenarios.wait(delay)
+    expect admin().post("/complaints/1/uphold", "").status() == 200
+    when_upheld = held(line)
+    helpers.await_run(run_id)
+    expect held(line) == when_upheld and held(1) == "1 - -"
+    expect charges(bo).sum() == if when_upheld == "1" { 100 } else { 0 }
+  })
+}
