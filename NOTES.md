@@ -10,6 +10,9 @@ SPEC.md is silent on these. Each has the answer that the service gives today.
 - **Is a tile refunded if its complaint is upheld and no replacement ever comes?** No.
 - **Who sets prices?** The admin, in one tariff. A line keeps the price at which it was ordered.
 - **How do value and deadline combine?** Gaps are ranked by their value per day left.
+- **What may a customer work out about the others?** Ids count up across all customers, so they show
+  how many orders, lines, notes and complaints there are. And what a line is sent can show that
+  someone else had a scene, or had a complaint about a picture upheld. Neither says who.
 
 ## Rules that must always hold
 1. Every tile that I'm sent meets my line's limits on dates, cloud and sharpness.

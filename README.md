@@ -61,22 +61,56 @@ send an `idempotency-key` header.
 
 ## What's proved, checked and tested
 
-**Proved,** of the function that decides what one run sends to one line (src/planner.stet), given the
-line's tiles, their pictures and those scenes' earlier sales:
-- Each picture that it sends is of the right tile, and within the line's dates, cloud and sharpness.
-- Whenever it sends anything, all the pictures that the line then holds are within its spread.
+The numbers are those of the rules in NOTES.md.
+
+### Proved
+
+Of the function that decides what one run sends to one line (`plan`, in src/planner.stet):
+- Each picture that it sends is of the right tile, and within the line's dates, cloud and sharpness (1).
+- Whenever it sends anything, all the pictures that the line then holds are within its spread (2).
 - It charges the line's price for a tile that has never been delivered, and nothing for any other.
+  A delivery is a `first` for a new tile, a `replacement` for a reopened one, and otherwise a `retake` (3).
 - It sends nothing from a scene that's in another customer's exclusive period, and sends an exclusive
-  line nothing from a scene that another customer has had.
-- On a line with no spread, it leaves no tile missing for which there's a picture that it may send.
+  line nothing from a scene that another customer has had (4).
+- It never sends a withdrawn picture (5).
+- On a line with no spread, it leaves no tile missing for which there's a picture that it may send,
+  and sends no retakes.
+- On a line with a spread, no other dates would fill more tiles without losing one, or fill as many
+  with fewer retakes. A line that's within its spread only gets retakes if it gains a tile too.
 
-Loading those rows and saving the answer are only tested.
+Apart from that, an exclusive line's period comes to exactly its days, for any delivery before the
+year 10,000, and an ordinary line has none (src/terms.stet).
 
-**Checked by the database** (src/database.stet), apart from that code: each delivery meets its line's
-limits, a line keeps its spread, a tile is billed once per line, a note adds up, and no sale clashes
-with an exclusive one.
+**Where the proofs stop.** `plan` is given the line's tiles, their pictures, which of those are
+withdrawn, those scenes' earlier sales, and the time. Loading all that and saving the answer aren't
+proved, and nor is anything about a route. The proofs are about calls that return: if one panics or
+takes too long, the line is listed in `failed_lines`. They don't say which scene is chosen among
+those that may be sent, or how other ties between dates are broken.
 
-**Only tested:** the choice of scenes and of dates, each against a slow model; prices and the length
-of exclusive periods; complaints and withdrawn pictures; canceling, gaps and bills; who may see and do
-what; races; and that a run survives crashes and lost replies. test/largest.py sends the largest
-allowed requests to the built server.
+### Checked by the database
+
+It checks these at each commit, whatever code made the change (src/database.stet). They aren't proved.
+- Each delivery describes its picture truly, and meets its line's limits (1).
+- A line holds the pictures that it was last sent, and they keep its spread (2).
+- A tile's first delivery costs the line's price, and later ones are free. A note adds up, and a
+  canceled tile is never delivered (3).
+- A note's exclusive period is its line's, and no sale clashes with an exclusive one (4).
+- A line loses a picture only to a later delivery or to its own upheld complaint about it. Upholding
+  withdraws the picture for good, and a withdrawn one is never delivered (5).
+- Notes, deliveries and decided complaints don't change, and aren't deleted.
+
+It takes on trust the time at which a note says that it was issued, the price with which a line was
+saved, and that it was an operator who upheld a complaint. It doesn't check that a retake was needed.
+
+### Only tested
+
+- **Whole histories** (src/history.tests) of orders, scenes, runs, complaints, decisions, cancels, new
+  prices and passing days go through the server. A slow model judges each run, and gives the tiles,
+  bills and gaps that the server has to show. This is what covers loading, saving and prices.
+- **The choice of scenes** and of dates, each against a slow model (src/planner.tests).
+- **Privacy (6).** Each route is tried as the wrong customer (src/main.tests), and one customer's
+  replies are compared with and without another's dealings (src/access.tests). Those tests leave out
+  what NOTES.md says that a customer can still work out.
+- That each of the database's checks refuses a bad write; races between runs, cancels and decisions;
+  and that a run survives crashes and lost replies.
+- test/largest.py sends the largest allowed requests to the built server.
