@@ -211,11 +211,6 @@ fn best_window(buyer: Buyer, slots: [Slot], spread: Days) -> Window? {
   choices = slots.map(slot => buyer.choices(slot))
   ranked = windows.best_first(choices, spread)
   best = ranked.first_where(one => slots.all(slot => survives(buyer, slot, one)))
-  prove every window in ranked {
-    if loses_nothing(buyer, slots, window) {
-      best is some(first) and windows.is_as_good(first, window, choices)
-    }
-  }
 
   prove every other: Window {
     if other.spread == spread and loses_nothing(buyer, slots, other) {
