@@ -61,3 +61,20 @@ test "when customers race for a scene, only one gets it" {
     expect ordered.map(line => held(line)).sorted() == ["-", "-", "1"]
   })
 }
+
+test "a scene that's registered during a run goes to an exclusive line first" {
+  delay = 10ms * each(0..=20)
+  with_server(() => {
+    (ann, bo) = (sign_up("ann"), sign_up("bo"))
+    exclusive = order_line(ann, [2], Wanted { exclusive_days: 3 })
+    _ = order_line(bo, [1])
+    ordinary = order_line(bo, [1, 2])
+    add_scene("2027-03-01", [1])
+    run_id = admin().post("/runs", "").int_at("id")
+    scenarios.wait(delay)
+    add_scene("2027-03-01", [2])
+    await_run(run_id)
+    helpers.run()
+    expect held(exclusive) == "2" and held(ordinary) == "1 -"
+  })
+}
