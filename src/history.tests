@@ -89,11 +89,37 @@ fn World.add_scene(edit self) {
 
 data Listed is Json { id: Int }
 
+fn await_notes(run_id: Int) -> List<Note> {
+  helpers.await_run(run_id)
+  listed = items<Listed>(admin().get("/notes?run_id={run_id}"))
+  listed.map(one => json.decode<Note>(admin().get("/notes/{one.id}").body))
+}
+
 fn World.run(edit self) {
-  id = admin().post("/runs", "").int_at("id")
-  helpers.await_run(id)
-  listed = items<Listed>(admin().get("/notes?run_id={id}"))
-  @ledger.judge_run(listed.map(one => json.decode<Note>(admin().get("/notes/{one.id}").body)))
+  @ledger.judge_run(await_notes(admin().post("/runs", "").int_at("id")))
+}
+
+// What comes in during a run may count as before it or after it, but the same for all of its lines.
+fn World.run_with_arrivals(edit self) {
+  var seen = copy @ledger
+  run_id = admin().post("/runs", "").int_at("id")
+  var stages = List<Ledger>()
+  for _ in 0..3 {
+    scenarios.wait(10ms * @rng.below(8))
+    if @rng.chance(0.3) { @order() } else { @add_scene() }
+    stages.push(@ledger)
+  }
+
+  // If the run made any use of an arrival, it has to have seen that and all the earlier ones.
+  notes = await_notes(run_id)
+  for stage in stages {
+    if not notes.all(note => seen.could_issue(note)) { seen = stage }
+  }
+
+  seen.judge_run(notes)
+  seen.scenes.extend(@ledger.scenes[seen.scenes.size..])
+  seen.lines.extend(@ledger.lines[seen.lines.size..])
+  @ledger = seen
 }
 
 fn World.pass_day(edit self) {
@@ -246,14 +272,17 @@ fn expect_no_harm(ledger: Ledger) {
   }
 }
 
-// Returns the ledger at the end.
-fn play(seed: u64, steps: Int) -> Ledger {
-  var world = World {
+fn World.new(seed: u64) -> World {
+  World {
     rng: random.new(seed),
     ledger: Ledger { today: time.date(Clock.now()) },
     customers: ["ann", "bo", "cy"].map(name => sign_up(name)),
   }
+}
 
+// Returns the ledger at the end.
+fn play(seed: u64, steps: Int) -> Ledger {
+  var world = World(seed)
   for _ in 0..steps {
     before = copy world.ledger.lines
     world.take_step()
@@ -272,6 +301,22 @@ fn play(seed: u64, steps: Int) -> Ledger {
 test "the server agrees with the ledger over a whole history" (seed: u64) {
   set_time_limit(5m)
   with_server(() => { _ = play(seed, 60) })
+}
+
+test "a run that overlaps new scenes and orders acts as if it took no time" (seed: u64) {
+  set_time_limit(5m)
+  with_server(() => {
+    var world = World(seed)
+    for _ in 0..5 {
+      world.order()
+      world.order()
+      world.add_scene()
+      world.run_with_arrivals()
+    }
+
+    world.run()
+    expect_no_harm(world.ledger)
+  })
 }
 
 // If this fails after a change to the steps, find another seed, and see that it isn't hard to.

@@ -108,6 +108,12 @@ pub fn Ledger.line(self, id: Int) -> read Line {
   @lines.first_where(line => line.id == id) else panic("there's no line {id}")
 }
 
+// It has the note's line, and all of its scenes.
+pub fn Ledger.could_issue(self, note: Note) -> Bool {
+  @lines.any(line => line.id == note.note.line_id)
+    and note.deliveries.all(sent => @scenes.any(scene => scene.id == sent.picture.scene_id))
+}
+
 // A history takes only seconds of each day, so a period is over by any run on its last date.
 fn Ledger.is_barred(self, line: Line, scene_id: Int) -> Bool {
   @notes.any(earlier => {
