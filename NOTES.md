@@ -24,7 +24,8 @@ SPEC.md is silent on these. Each has the answer that the service gives today.
 
 ## Other rules
 - Nothing is delivered until an operator starts a run. It fills exclusive lines and then the rest,
-  oldest first, from any registered scene, even one from before the order.
+  oldest first, from any registered scene, even one from before the order. A scene or an order that
+  comes in during a run waits for the next, unless that run is interrupted and starts again.
 - A line takes the scene that covers the most tiles that it needs, then the most of the rest, and so
   on. Ties go to less cloud, then the newer scene, and then the first registered.
 - A line with a spread first takes the dates that cover the most tiles. Ties go to fewer retakes, then

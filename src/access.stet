@@ -219,6 +219,7 @@ pub fn complaints(staff: Staff<Text>) -> All<Complaints> { Complaints.whole().fo
 
 pub data RunTables {
   runs: All<Runs>,
+  scenes: All<Scenes>,
   pictures: All<Pictures>,
   lines: All<Lines>,
   slots: All<Slots>,
@@ -231,6 +232,7 @@ pub data RunTables {
 pub fn for_run() -> RunTables {
   RunTables {
     runs: Runs.whole().shared(),
+    scenes: Scenes.whole().shared(),
     pictures: Pictures.whole().shared(),
     lines: Lines.whole().shared(),
     slots: Slots.whole(Lines.whole()).shared(),

@@ -29,24 +29,30 @@ fn candidates() -> sql.Rows<Candidate> {
     """
 }
 
-// Returns the lines that may have something to gain, in the order in which to fill them. Exclusive
-// lines go first, since an ordinary delivery would put a new scene out of their reach.
-pub fn lines_to_fill() -> List<Int> {
-  db.all<Int>("""
-    select id from {access.for_run().lines} line
+// What there was when a run began. A later scene waits for the next run, or it would go to the
+// lines that come last.
+pub data Agenda { line_ids: List<Int>, scene_ids: Set<Int> }
+
+// Its lines are those that may have something to gain, in the order in which to fill them.
+// Exclusive lines go first, since an ordinary delivery would put a new scene out of their reach.
+pub fn agenda(edit tx: Tx) -> Agenda {
+  all = access.for_run()
+  line_ids = tx.all<Int>("""
+    select id from {all.lines} line
     where exists (
       select 1 from {candidates()} candidate
       where candidate.line_id = line.id and candidate.is_open)
     order by exclusive_days > 0 desc, id
     """)
+  Agenda { line_ids, scene_ids: Set.of(tx.all<Int>("select id from {all.scenes}")) }
 }
 
-// Does nothing if there's nothing new to deliver, so it's safe to repeat.
-pub fn fill_line(edit tx: Tx, run_id: Int, line_id: Int) {
+// Does nothing if those scenes have nothing new to deliver, so it's safe to repeat.
+pub fn fill_line(edit tx: Tx, run_id: Int, line_id: Int, scene_ids: Set<Int>) {
   line = row.required(
     tx.one<planner.Line>("select * from {access.for_run().lines} where id = {line_id}")
   )
-  slots = load_slots(edit tx, line_id)
+  slots = load_slots(edit tx, line_id, scene_ids)
   sales = load_sales(edit tx, slots)
   now = Clock.now()
   deliveries = planner.plan(line, slots, sales, now).filter_map(delivery => delivery)
@@ -73,11 +79,12 @@ fn SlotRow.planner_state(self) -> planner.State? {
   }
 }
 
-fn load_slots(edit tx: Tx, line_id: Int) -> List<Slot> {
+fn load_slots(edit tx: Tx, line_id: Int, scene_ids: Set<Int>) -> List<Slot> {
   var pictures = Map<Tile, List<Picture>>(), withdrawn = Map<Tile, Set<Int>>()
   for found in tx.all<TilePicture>(
     "select * from {candidates()} candidate where line_id = {line_id}"
   ) {
+    if not scene_ids.has(found.picture.scene_id) { continue }
     pictures.get_or_insert(found.tile, []).push(found.picture)
     if found.is_withdrawn {
       _ = withdrawn.get_or_insert(found.tile, Set()).add(found.picture.scene_id)

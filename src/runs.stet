@@ -62,11 +62,12 @@ fn work() { Queue {}.run(:exact, fill_lines, finish, run_options) }
 // hold up the rest.
 fn fill_lines(_: Text, job: jobs.Job<Queued>) -> List<Int> {
   run_id = job.value.run_id
+  agenda = db.snapshot(tx => filling.agenda(edit tx))
   var failed = List<Int>()
-  for line_id in filling.lines_to_fill() {
+  for line_id in agenda.line_ids {
     tasks.isolated(
       limits: line_limits,
-      () => db.transaction(tx => filling.fill_line(edit tx, run_id, line_id)),
+      () => db.transaction(tx => filling.fill_line(edit tx, run_id, line_id, agenda.scene_ids)),
     ) catch e {
       Log.line("run {run_id} couldn't fill line {line_id}: {e}")
 
