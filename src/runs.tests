@@ -106,3 +106,35 @@ test "a line that keeps failing is reported, and doesn't hold up the others" {
     expect held(broken) == "-" and held(sound) == "1" and charges(ann) == [100]
   })
 }
+
+// Has the database refuse the next few notes for a line.
+fn refuse_notes(line: Int, times: Int) {
+  // A rollback doesn't undo a sequence's count.
+  helpers.send_sql("""
+    create or replace procedure refuse(line bigint, times bigint) language plpgsql as $$ begin
+      execute format('create sequence tries_%s', line);
+      execute format(
+        'alter table note add check (line_id <> %s or nextval(%L) > %s)', line, 'tries_' || line, times);
+    end $$
+    """)
+  helpers.send_sql("call refuse({line}, {times})")
+}
+
+fn failed_lines() -> Text {
+  path = "/runs/{admin().post("/runs", "").int_at("id")}"
+  expect scenarios.becomes_true(10m, () => admin().get(path).contains("finished_at"))
+  admin().get(path).json_at("failed_lines")
+}
+
+test "a line is retried even if an earlier one has kept failing" {
+  with_server(() => {
+    (ann, bo, terms) = (sign_up("ann"), sign_up("bo"), Wanted { exclusive_days: 1 })
+    (broken, unlucky) = (order_line(ann, [1], terms), order_line(ann, [1], terms))
+    ordinary = order_line(bo, [1])
+    add_scene("2027-03-01", [1])
+    refuse_notes(broken, 1_000)
+    refuse_notes(unlucky, 1)
+    expect failed_lines() == "[{broken}]"
+    expect held(unlucky) == "1" and held(ordinary) == "-"
+  })
+}
