@@ -138,3 +138,25 @@ test "a line is retried even if an earlier one has kept failing" {
     expect held(unlucky) == "1" and held(ordinary) == "-"
   })
 }
+
+table Luck | refusals: Int {
+  good     | 0
+  bad      | 1
+  worse    | 4
+  hopeless | 1_000
+}
+
+test "a line only loses its turn if it keeps failing itself" (lucks: [Luck; 4]) {
+  set_time_limit(5m)
+  with_server(() => {
+    ann = sign_up("ann")
+    for luck in lucks { refuse_notes(order_line(ann, [1]), luck.refusals) }
+    add_scene("2027-03-01", [1])
+    lines = [1, 2, 3, 4]
+    expect failed_lines() == json.encode(lines.filter(line => lucks[line - 1] == :hopeless))
+
+    notes = ann.get("/notes")
+    expect List.filled_by(notes.int_at("items.size"), i => notes.int_at("items.{i}.line_id"))
+      == lines.filter(line => lucks[line - 1] != :hopeless)
+  })
+}
