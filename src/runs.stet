@@ -67,17 +67,32 @@ fn fill_lines(_: Text, job: jobs.Job<Queued>) -> List<Int> {
   for line_id in agenda.line_ids {
     tasks.isolated(
       limits: line_limits,
-      () => db.transaction(tx => filling.fill_line(edit tx, run_id, line_id, agenda.scene_ids)),
+      () => with_retries(
+        () => db.transaction(tx => filling.fill_line(edit tx, run_id, line_id, agenda.scene_ids))
+      ),
     ) catch e {
+      // A shutdown or an outage isn't the line's fault. The run will start again.
+      if tasks.is_canceled() { fail error.unavailable("the run was interrupted") }
       Log.line("run {run_id} couldn't fill line {line_id}: {e}")
-
-      // The cause may pass, so start the run again a few times before the line loses its turn.
-      if job.earlier_tries < 5 { fail error.unavailable("a line couldn't be filled") }
       failed.push(line_id)
     }
   }
 
   failed
+}
+
+// Together they outlast the job's lease, so an outage cancels the run before it fails a line.
+const retry_waits = [100ms, 1s, 5s, run_options.lease]
+
+fn with_retries(attempt: fn() fails error.Error) {
+  for wait in retry_waits {
+    return attempt() catch e {
+      if tasks.sleep(wait) is :woke { continue }
+      fail e
+    }
+  }
+
+  attempt()
 }
 
 fn finish(_: Text, edit tx: Tx, queued: Queued, failed_lines: List<Int>) {

@@ -160,3 +160,20 @@ test "a line only loses its turn if it keeps failing itself" (lucks: [Luck; 4]) 
       == lines.filter(line => lucks[line - 1] != :hopeless)
   })
 }
+
+test "no line loses its turn to an outage" {
+  (delay, outage) = (20ms * each(0..=5), each(10s, 2m))
+  set_time_limit(5m)
+  with_server(() => {
+    exclusive = order_line(sign_up("ann"), [1], Wanted { exclusive_days: 1 })
+    ordinary = order_line(sign_up("bo"), [1])
+    add_scene("2027-03-01", [1])
+    run_id = admin().post("/runs", "").int_at("id")
+    scenarios.wait(delay)
+    scenarios.set_peer("sql", :down)
+    scenarios.wait(outage)
+    scenarios.set_peer("sql", :ok)
+    await_run(run_id)
+    expect held(exclusive) == "1" and held(ordinary) == "-"
+  })
+}
