@@ -6,6 +6,7 @@ import subprocess
 import time
 import urllib.error
 import urllib.request
+import uuid
 
 ADMIN = "the admin's token for this script"
 TODAY = datetime.datetime.now(datetime.timezone.utc).date()
@@ -45,10 +46,10 @@ def is_up():
         return False
 
 
-def run():
+def run(seconds=900):
     start = time.monotonic()
     path = f"/runs/{call('POST', '/runs')['id']}"
-    wait_until(lambda: "finished_at" in call("GET", path), 900)
+    wait_until(lambda: "finished_at" in call("GET", path), seconds)
     assert call("GET", path)["failed_lines"] == []
     print(f"{time.monotonic() - start:6.2f} s  a run", flush=True)
 
@@ -64,6 +65,18 @@ def square(side):
 def sign_up(name):
     account = call("POST", "/accounts", {"name": name, "role": "customer"})
     return call("POST", f"/accounts/{account['id']}/token")["token"]
+
+
+def add_scene(tiles, days_ago=0, cloud=0):
+    pictures = [{"tile": tile, "cloud": cloud, "sharpness": 90} for tile in tiles]
+    scene = {"name": str(uuid.uuid4()), "taken_on": day(-days_ago), "pictures": pictures}
+    return call("POST", "/scenes", scene)["id"]
+
+
+def order_lines(token, tiles, count=1, **terms):
+    terms = {"first_day": day(-4000), "last_day": day(30), "max_cloud": 20, "min_sharpness": 50, **terms}
+    order = {"reference": str(uuid.uuid4()), "lines": [{"tiles": tiles, "terms": terms}] * count}
+    return [line["id"] for line in call("POST", "/orders", order, token)["lines"]]
 
 
 def with_server(exercise):
