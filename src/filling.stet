@@ -15,7 +15,7 @@ data TilePicture is Row { tile: Tile, picture: Picture, is_withdrawn: Bool }
 // The pictures that might do for each slot that's open, or that could be retaken. The planner
 // applies the line's limits and keeps out withdrawn pictures itself. Both are repeated here so that
 // a run doesn't load the same useless pictures every night.
-fn candidates() -> sql.Rows<Candidate> {
+pub fn candidates() -> sql.Rows<Candidate> {
   all = access.for_run()
   """
     select slot.line_id, slot.tile, slot.is_open,

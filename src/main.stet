@@ -13,6 +13,7 @@ import ./accounts
 import ./bills
 import ./complaints
 import ./database
+import ./filling
 import ./gaps
 import ./lines
 import ./notes
@@ -20,6 +21,9 @@ import ./orders
 import ./runs
 import ./scenes
 import ./tariff
+
+// Searching the archive can take seconds, and a write that takes so long loses every conflict.
+claim before filling.candidates() inside db.snapshot { true }
 
 fn add_routes(edit router: http.Router<Text>) {
   accounts.add_routes(edit router)
