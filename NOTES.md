@@ -30,8 +30,8 @@ SPEC.md is silent on these. Each has the answer that the service gives today.
   on. Ties go to less cloud, then the newer scene, and then the first registered.
 - A line with a spread first takes the dates that cover the most tiles. Ties go to fewer retakes, then
   the scene that adds the most, and then the latest dates.
-- A line that fails five times in a run, or takes over a minute of CPU time or 2 GiB, is listed in
-  `failed_lines` and waits for the next.
+- A line that fails five tries in a run is listed in `failed_lines`, and waits for the next. A try
+  may use a minute of CPU time and 2 GiB.
 - A tile costs `tile_cents`, plus `exclusive_day_cents` for each exclusive day.
 - An exclusive period starts with each delivery note. Its buyer's other lines may use the scene.
 - A line whose last day has passed is `expired`. It isn't a gap, but a late scene can still fill it.

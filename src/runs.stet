@@ -65,11 +65,8 @@ fn fill_lines(_: Text, job: jobs.Job<Queued>) -> List<Int> {
   agenda = db.snapshot(tx => filling.agenda(edit tx))
   var failed = List<Int>()
   for line_id in agenda.line_ids {
-    tasks.isolated(
-      limits: line_limits,
-      () => with_retries(
-        () => db.transaction(tx => filling.fill_line(edit tx, run_id, line_id, agenda.scene_ids))
-      ),
+    with_retries(
+      () => db.transaction(tx => filling.fill_line(edit tx, run_id, line_id, agenda.scene_ids))
     ) catch e {
       // A shutdown or an outage isn't the line's fault. The run will start again.
       if tasks.is_canceled() { fail error.unavailable("the run was interrupted") }
@@ -84,15 +81,15 @@ fn fill_lines(_: Text, job: jobs.Job<Queued>) -> List<Int> {
 // Together they outlast the job's lease, so an outage cancels the run before it fails a line.
 const retry_waits = [100ms, 1s, 5s, run_options.lease]
 
-fn with_retries(attempt: fn() fails error.Error) {
+fn with_retries(attempt: concurrent fn() fails error.Error) {
   for wait in retry_waits {
-    return attempt() catch e {
+    return tasks.isolated(limits: line_limits, attempt) catch e {
       if tasks.sleep(wait) is :woke { continue }
       fail e
     }
   }
 
-  attempt()
+  tasks.isolated(limits: line_limits, attempt)
 }
 
 fn finish(_: Text, edit tx: Tx, queued: Queued, failed_lines: List<Int>) {
