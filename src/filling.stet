@@ -1,4 +1,5 @@
 // Fills a line: loads what the planner needs, and saves what it decides as a delivery note.
+import error
 import sql { Row }
 import time { Date }
 import server/db { Tx }
@@ -48,24 +49,82 @@ pub fn agenda(edit tx: Tx) -> Agenda {
 }
 
 // Does nothing if those scenes have nothing new to deliver, so it's safe to repeat.
-pub fn fill_line(edit tx: Tx, run_id: Int, line_id: Int, scene_ids: Set<Int>) {
-  line = row.required(
-    tx.one<planner.Line>("select * from {access.for_run().lines} where id = {line_id}")
-  )
-  slots = load_slots(edit tx, line_id, scene_ids)
-  sales = load_sales(edit tx, slots)
-  now = Clock.now()
-  deliveries = planner.plan(line, slots, sales, now).filter_map(delivery => delivery)
-  if deliveries.is_empty() { return }
+pub fn fill_line(run_id: Int, line_id: Int, scene_ids: Set<Int>) {
+  survey = db.snapshot(tx => {
+    var stock = Stock {}
+    for found in tx.all<TilePicture>(
+      "select * from {candidates()} candidate where line_id = {line_id}"
+    ) {
+      if scene_ids.has(found.picture.scene_id) { stock.add(found) }
+    }
 
+    load(edit tx, line_id, stock)
+  })
+
+  proposal = survey.plan()
+  if not proposal.is_empty() {
+    db.transaction(tx => confirm(edit tx, run_id, line_id, proposal))
+  }
+}
+
+// Plans again with just the proposed pictures, which is quick. So the planner's claims hold of the
+// rows as they are in this transaction, whatever has happened since the survey.
+fn confirm(edit tx: Tx, run_id: Int, line_id: Int, proposal: [Delivery]) {
+  all = access.for_run()
+  var stock = Stock {}
+  for found in tx.all<TilePicture>("""
+    select * from {all.pictures} where (scene_id, tile) in (
+      select * from unnest(
+        {proposal.map(sent => sent.picture.scene_id)}::int8[],
+        {proposal.map(sent => sent.tile)}::text[]))
+    """) {
+    stock.add(found)
+  }
+
+  current = load(edit tx, line_id, stock)
+  deliveries = current.plan()
+  if deliveries != proposal {
+    fail error.unavailable("the line changed while it was planned")
+  }
+
+  (line, now) = (current.line, current.now)
   note_id = row.required(tx.execute_one<Int>("""
-    insert into {access.for_run().notes}
-      (customer_id, line_id, run_id, issued_at, exclusive_until, cents)
+    insert into {all.notes} (customer_id, line_id, run_id, issued_at, exclusive_until, cents)
     values ({line.customer_id}, {line_id}, {run_id}, {now}, {line.terms.exclusive_until(now)},
       {deliveries.sum(sent => sent.cents)})
     returning id
     """))
   save_deliveries(edit tx, note_id, line_id, deliveries)
+}
+
+// The pictures to choose from.
+data Stock {
+  pictures: Map<Tile, List<Picture>> = Map(),
+  withdrawn: Map<Tile, Set<Int>> = Map(),
+  scene_ids: Set<Int> = Set(),
+}
+
+fn Stock.add(edit self, found: TilePicture) {
+  @pictures.get_or_insert(found.tile, []).push(found.picture)
+  _ = @scene_ids.add(found.picture.scene_id)
+  if found.is_withdrawn {
+    _ = @withdrawn.get_or_insert(found.tile, Set()).add(found.picture.scene_id)
+  }
+}
+
+// All that the planner is told.
+data Situation { line: planner.Line, slots: List<Slot>, sales: List<Sale>, now: Moment }
+
+fn Situation.plan(self) -> List<Delivery> {
+  planner.plan(@line, @slots, @sales, @now).filter_map(delivery => delivery)
+}
+
+fn load(edit tx: Tx, line_id: Int, take stock: Stock) -> Situation {
+  line = row.required(
+    tx.one<planner.Line>("select * from {access.for_run().lines} where id = {line_id}")
+  )
+  sales = load_sales(edit tx, stock.scene_ids)
+  Situation { line, slots: load_slots(edit tx, line_id, stock), sales, now: Clock.now() }
 }
 
 data SlotRow is Row { tile: Tile, state: SlotState, taken_on: Date? }
@@ -79,26 +138,17 @@ fn SlotRow.planner_state(self) -> planner.State? {
   }
 }
 
-fn load_slots(edit tx: Tx, line_id: Int, scene_ids: Set<Int>) -> List<Slot> {
-  var pictures = Map<Tile, List<Picture>>(), withdrawn = Map<Tile, Set<Int>>()
-  for found in tx.all<TilePicture>(
-    "select * from {candidates()} candidate where line_id = {line_id}"
-  ) {
-    if not scene_ids.has(found.picture.scene_id) { continue }
-    pictures.get_or_insert(found.tile, []).push(found.picture)
-    if found.is_withdrawn {
-      _ = withdrawn.get_or_insert(found.tile, Set()).add(found.picture.scene_id)
-    }
-  }
-
+fn load_slots(edit tx: Tx, line_id: Int, take stock: Stock) -> List<Slot> {
   var slots = List<Slot>()
-  for slot in tx.all<SlotRow>("select * from {access.for_run().slots} where line_id = {line_id}") {
+  for slot in tx.all<SlotRow>(
+    "select * from {access.for_run().slots} where line_id = {line_id} order by tile"
+  ) {
     state = slot.planner_state() else continue
     slots.push(Slot {
       tile: slot.tile,
       state,
-      pictures: pictures.swap_remove(slot.tile) else [],
-      withdrawn: withdrawn.swap_remove(slot.tile) else Set(),
+      pictures: stock.pictures.swap_remove(slot.tile) else [],
+      withdrawn: stock.withdrawn.swap_remove(slot.tile) else Set(),
     })
   }
 
@@ -106,12 +156,7 @@ fn load_slots(edit tx: Tx, line_id: Int, scene_ids: Set<Int>) -> List<Slot> {
 }
 
 // Returns one sale for each scene and customer, with the latest end of an exclusive period.
-fn load_sales(edit tx: Tx, slots: [Slot]) -> List<Sale> {
-  var scene_ids = Set<Int>()
-  for slot in slots {
-    scene_ids.extend(slot.pictures.map(picture => picture.scene_id))
-  }
-
+fn load_sales(edit tx: Tx, scene_ids: Set<Int>) -> List<Sale> {
   all = access.for_run()
   tx.all<Sale>("""
     select sale.scene_id, note.customer_id, max(note.exclusive_until) as exclusive_until

@@ -255,3 +255,25 @@ test "each night covers as much as any window could, with the fewest retakes" (
     expect paid == 100 * states.count(state => state is not :wanted)
   }
 }
+
+// A run relies on this when it confirms a plan.
+test "a plan is the same if it's made again from just the pictures that it chose" (
+  nights: List<Night>,
+  spread: FewSpreads?,
+) {
+  line = Line { customer_id: 1, terms: Terms { ..usual, max_spread_days: spread }, tile_cents: 100 }
+  var scenes = List<Scene>(), states = wanted(5)
+  for night in nights {
+    if night.upheld is some(x) and states[x] is :delivered(_) { states[x] = :reopened }
+    scenes += night.sketches.map(sketch => sketch.scene())
+    first = planned(states, scenes, line.terms)
+    var narrowed = slots_of(states, [])
+    for x, sent in first {
+      picture = sent?.picture else continue
+      narrowed[x].pictures.push(picture)
+      states[x] = :delivered(picture.taken_on)
+    }
+
+    expect plan(line, narrowed, sales_of(scenes), Moment.epoch()) == first
+  }
+}
