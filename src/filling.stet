@@ -1,4 +1,5 @@
 // Fills a line: loads what the planner needs, and saves what it decides as a delivery note.
+import cores
 import error
 import sql { Row }
 import time { Date }
@@ -51,20 +52,30 @@ pub fn agenda(edit tx: Tx) -> Agenda {
 // Does nothing if those scenes have nothing new to deliver, so it's safe to repeat.
 pub fn fill_line(run_id: Int, line_id: Int, scene_ids: Set<Int>) {
   survey = db.snapshot(tx => {
-    var stock = Stock {}
-    for found in tx.all<TilePicture>(
-      "select * from {candidates()} candidate where line_id = {line_id}"
-    ) {
-      if scene_ids.has(found.picture.scene_id) { stock.add(found) }
-    }
-
+    stock = search(edit tx, line_id, scene_ids)
     load(edit tx, line_id, stock)
   })
 
-  proposal = survey.plan()
+  proposal = cores.compute(() => survey.plan()) else fail error.unavailable("the run was canceled")
   if not proposal.is_empty() {
     db.transaction(tx => confirm(edit tx, run_id, line_id, proposal))
   }
+}
+
+fn search(edit tx: Tx, line_id: Int, scene_ids: Set<Int>) -> Stock {
+  var stock = Stock {}
+  tiles = tx.all<Tile>("select tile from {access.for_run().slots} where line_id = {line_id}")
+
+  // A tile can have thousands of pictures, and requests wait while a statement's rows are read.
+  for few in tiles.chunks(50) {
+    for found in tx.all<TilePicture>(
+      "select * from {candidates()} candidate where line_id = {line_id} and tile = any({few})"
+    ) {
+      if scene_ids.has(found.picture.scene_id) { stock.add(found) }
+    }
+  }
+
+  stock
 }
 
 // Plans again with just the proposed pictures, which is quick. So the planner's claims hold of the

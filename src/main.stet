@@ -57,9 +57,6 @@ fn main() {
   // Transactions behave as if they ran one at a time, across all copies of the server. So what a
   // handler has checked is still true when it commits.
   var opened = db.open_from_settings(db.all_serializable())
-
-  // A run plans a line between two statements, which can take seconds if there are years of scenes.
-  opened.idle_transaction_timeout = 30s
   opened.migrate<database.Migrations>()
 
   // Up to four cores serve requests. They share what's created above, and the database's
