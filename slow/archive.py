@@ -40,7 +40,7 @@ def exercise():
         add_scene(area[:-1], days_ago=night)
 
     add_scene(area[:1], days_ago=1500)
-    assert slowest_reply_during(run) < 2
+    assert slowest_reply_during(lambda: run(seconds=30)) < 2
     assert call("GET", f"/lines/{line}")["tiles"]["wanted"] == 2
 
 
