@@ -210,7 +210,13 @@ fn best_window(buyer: Buyer, slots: [Slot], spread: Days) -> Window? {
 
   choices = slots.map(slot => buyer.choices(slot))
   ranked = windows.best_first(choices, spread)
-  best = ranked.first_where(one => slots.all(slot => survives(buyer, slot, one)))
+  best = windows.first_without_loss(ranked, choices)
+
+  prove every window: Window {
+    loses_nothing(buyer, slots, window) == windows.covers_all_held(window, choices)
+  } by {
+    counts_agree(buyer, slots, choices, window)
+  }
 
   prove every other: Window {
     if other.spread == spread and loses_nothing(buyer, slots, other) {
@@ -223,21 +229,15 @@ fn best_window(buyer: Buyer, slots: [Slot], spread: Days) -> Window? {
   best
 }
 
-// A line may only move to a window in which each delivered tile can be kept or retaken.
-fn survives(buyer: Buyer, slot: Slot, window: Window) -> Bool {
-  claim result == (not is_outside(slot, window) or is_offered(buyer, slot, window))
-
-  day = slot.held() else return true
-  window.has(day)
-    or slot.pictures.any(picture => window.has(picture.taken_on) and buyer.accepts(slot, picture))
-}
-
 fn deliver_all(buyer: Buyer, slots: [Slot], window: Window?) -> List<Delivery?> {
   claim result.size == slots.size
   claim every i, slot in slots { is_right(result[i], buyer, slot, window) }
   claim if window is some(days) {
     every i, slot in slots {
-      if survives(buyer, slot, days) and day_held(slot, result[i]) is some(day) { days.has(day) }
+      if (not is_outside(slot, days) or is_offered(buyer, slot, days))
+          and day_held(slot, result[i]) is some(day) {
+        days.has(day)
+      }
     }
   }
 

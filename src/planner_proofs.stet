@@ -47,8 +47,7 @@ spec fn moves(slots: [Slot], window: Window) -> Int {
 proof fn counts_agree(buyer: Buyer, slots: [Slot], choices: [Choices], window: Window) {
   require choices.size == slots.size
   require every i, slot in slots { choices[i] == buyer.choices(slot) }
-  claim loses_nothing(buyer, slots, window)
-    == every tile in choices { tile.held is none or windows.covers(window, tile) }
+  claim loses_nothing(buyer, slots, window) == windows.covers_all_held(window, choices)
   claim if loses_nothing(buyer, slots, window) {
     choices.count(tile => windows.covers(window, tile))
       == slots.count(slot => slot.state is :delivered(_)) + gain(buyer, slots, window)

@@ -1,5 +1,5 @@
 // A line with a limit on its spread takes all of its pictures from one window of days. This module
-// says which windows would serve it best, and the planner decides which it may use.
+// says which windows would serve it best, and which of those it may use.
 import time { Date }
 import ./grid { Picture }
 import ./terms { Days }
@@ -76,6 +76,25 @@ pub fn best_first(tiles: [Choices], spread: Days) -> List<Window> {
 
   proof moving_up_loses_nothing(tiles, spread, starts, windows)
   windows
+}
+
+pub spec fn covers_all_held(window: Window, tiles: [Choices]) -> Bool {
+  every tile in tiles { tile.held is none or covers(window, tile) }
+}
+
+// A line may only move to a window in which each delivered tile can be kept or retaken.
+pub fn first_without_loss(ranked: [Window], tiles: [Choices]) -> Window? {
+  claim result == ranked.first_where(window => covers_all_held(window, tiles))
+
+  held = tiles.filter(tile => tile.held is not none)
+  days_by_tile = held.map(tile => tile.sorted_days())
+  prove every window: Window {
+    days_by_tile.all(days => window.has_any(days)) == covers_all_held(window, tiles)
+  } by {
+    prove every i, tile in held { window.has_any(days_by_tile[i]) == covers(window, tile) }
+  }
+
+  ranked.first_where(window => days_by_tile.all(days => window.has_any(days)))
 }
 
 fn all_days(days_by_tile: [List<Date>]) -> List<Date> {
