@@ -25,6 +25,9 @@ import ./tariff
 // Searching the archive can take seconds, and a write that takes so long loses every conflict.
 claim before filling.candidates() inside db.snapshot { true }
 
+// It's searched for one line at a time, so that a search that takes too long fails only that line.
+claim before filling.candidates() inside filling.fill_line { true }
+
 fn add_routes(edit router: http.Router<Text>) {
   accounts.add_routes(edit router)
   scenes.add_routes(edit router)
