@@ -35,15 +35,13 @@ pub fn candidates() -> sql.Rows<Candidate> {
 // lines that come last.
 pub data Agenda { line_ids: List<Int>, scene_ids: Set<Int> }
 
-// Its lines are those that may have something to gain, in the order in which to fill them.
-// Exclusive lines go first, since an ordinary delivery would put a new scene out of their reach.
+// Its lines are those with a tile missing, in the order in which to fill them. Exclusive lines go
+// first, since an ordinary delivery would put a new scene out of their reach.
 pub fn agenda(edit tx: Tx) -> Agenda {
   all = access.for_run()
   line_ids = tx.all<Int>("""
     select id from {all.lines} line
-    where exists (
-      select 1 from {candidates()} candidate
-      where candidate.line_id = line.id and candidate.is_open)
+    where exists (select 1 from {all.slots} slot where slot.line_id = line.id and slot.is_open)
     order by exclusive_days > 0 desc, id
     """)
   Agenda { line_ids, scene_ids: Set.of(tx.all<Int>("select id from {all.scenes}")) }
@@ -51,18 +49,19 @@ pub fn agenda(edit tx: Tx) -> Agenda {
 
 // Does nothing if those scenes have nothing new to deliver, so it's safe to repeat.
 pub fn fill_line(run_id: Int, line_id: Int, scene_ids: Set<Int>) {
-  survey = db.snapshot(tx => {
-    stock = search(edit tx, line_id, scene_ids)
-    load(edit tx, line_id, stock)
-  })
-
-  proposal = cores.compute(() => survey.plan()) else fail error.unavailable("the run was canceled")
+  found = db.snapshot(tx => survey(edit tx, line_id, scene_ids)) else return
+  proposal = cores.compute(() => found.plan()) else fail error.unavailable("the run was canceled")
   if not proposal.is_empty() {
     db.transaction(tx => confirm(edit tx, run_id, line_id, proposal))
   }
 }
 
-fn search(edit tx: Tx, line_id: Int, scene_ids: Set<Int>) -> Stock {
+// Returns none if there's no picture for any missing tile.
+fn survey(edit tx: Tx, line_id: Int, scene_ids: Set<Int>) -> Situation? {
+  _ = try tx.one<Int>(
+    "select line_id from {candidates()} candidate where line_id = {line_id} and is_open limit 1"
+  )
+
   var stock = Stock {}
   tiles = tx.all<Tile>("select tile from {access.for_run().slots} where line_id = {line_id}")
 
@@ -75,7 +74,7 @@ fn search(edit tx: Tx, line_id: Int, scene_ids: Set<Int>) -> Stock {
     }
   }
 
-  stock
+  load(edit tx, line_id, stock)
 }
 
 // Plans again with just the proposed pictures, which is quick. So the planner's claims hold of the
