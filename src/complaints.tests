@@ -110,3 +110,18 @@ test "when a decision races a run, nobody is sent the picture after it's upheld"
     expect charges(bo).sum() == if when_upheld == "1" { 100 } else { 0 }
   })
 }
+
+test "if a picture is withdrawn while a line is planned, the same run sends another" {
+  delay = 10ms * each(0..=20)
+  with_server(() => {
+    _ = helpers.complain(served_customer(), 1, 1, [2])
+    add_scene("2027-02-10", [2])
+    line = order_line(sign_up("bo"), [1, 2])
+    run_id = admin().post("/runs", "").int_at("id")
+    scenarios.wait(delay)
+    expect admin().post("/complaints/1/uphold", "").status() == 200
+    when_upheld = held(line)
+    helpers.await_run(run_id)
+    expect held(line) == if when_upheld == "1 1" { "1 1" } else { "1 2" }
+  })
+}
