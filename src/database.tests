@@ -92,11 +92,12 @@ data Sent {
   cents: Int = 150,
   period: Duration? = 120h,
   fills_slot: Bool = true,
+  clock_error: Duration = 0s,
 }
 
 // Saves it as a run would.
 fn delivery(sent: Sent, description: Sql = "taken_on, cloud, sharpness") -> Sql {
-  now = Clock.now()
+  now = Clock.now() + sent.clock_error
   """
     with sent as (select * from picture where scene_id = {sent.scene} and tile = {sent.tile}),
     new_note as (
@@ -122,6 +123,14 @@ test "the database refuses a note whose exclusive period isn't its line's" {
     }
 
     expect refusal(delivery(Sent {})) == "accepted"
+  })
+}
+
+test "a copy of the server whose clock is fast can't end an exclusive period early" {
+  with_deliveries(() => {
+    line = order_line(sign_up("cy"), [3])
+    early = Sent { line, tile: "3,0", scene: 1, cents: 100, period: none, clock_error: 121h }
+    expect refusal(delivery(early)) != "accepted"
   })
 }
 
