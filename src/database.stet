@@ -311,5 +311,13 @@ pub Migrations is db.Schema {
     ),
     db_rules.on_update("decision_is_final", "complaint", "old.status = 'pending'"),
     db_rules.on_delete("complaint_is_kept", "complaint", "false"),
+
+    // Exclusive periods and bills go by this time. The slack is for older builds, which read their
+    // own clocks.
+    db_rules.on_insert(
+      "note_is_issued_now",
+      "note",
+      "new.issued_at between now() - interval '1 minute' and now() + interval '1 minute'",
+    ),
   ]
 }

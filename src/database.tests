@@ -130,7 +130,18 @@ test "a copy of the server whose clock is fast can't end an exclusive period ear
   with_deliveries(() => {
     line = order_line(sign_up("cy"), [3])
     early = Sent { line, tile: "3,0", scene: 1, cents: 100, period: none, clock_error: 121h }
-    expect refusal(delivery(early)) != "accepted"
+    expect refusal(delivery(early)).contains("note_is_issued_now")
+  })
+}
+
+test "the database refuses a note that's dated over a minute from its own time" {
+  with_deliveries(() => {
+    add_scene("2027-02-11", [4])
+    for clock_error in [0s - 61s, 61s] {
+      expect refusal(delivery(Sent { clock_error })).contains("note_is_issued_now")
+    }
+
+    expect refusal(delivery(Sent {})) == "accepted"
   })
 }
 
