@@ -134,7 +134,10 @@ fn load(edit tx: Tx, line_id: Int, take stock: Stock) -> Situation {
     tx.one<planner.Line>("select * from {access.for_run().lines} where id = {line_id}")
   )
   sales = load_sales(edit tx, stock.scene_ids)
-  Situation { line, slots: load_slots(edit tx, line_id, stock), sales, now: Clock.now() }
+
+  // All copies of the server go by the database's clock.
+  now = row.required(tx.one<Moment>("select now()"))
+  Situation { line, slots: load_slots(edit tx, line_id, stock), sales, now }
 }
 
 data SlotRow is Row { tile: Tile, state: SlotState, taken_on: Date? }
