@@ -13,6 +13,13 @@ SPEC.md is silent on these. Each has the answer that the service gives today.
 - **What may a customer work out about the others?** Ids count up across all customers, so they show
   how many orders, lines, notes and complaints there are. And what a line is sent can show that
   someone else had a scene, or had a complaint about a picture upheld. Neither says who.
+- **Should a replacement come before new ground, if a spread only has room for one?** It doesn't.
+  They count the same, so a customer can be billed for a new tile while one that they paid for waits.
+- **Should ordinary lines wait if an exclusive line keeps failing?** They don't, so they may be sent a
+  scene that it would have had.
+- **How much may one customer leave open?** There's only the daily quota of lines, and no limit on
+  complaints. Lines that can't be filled are free and are looked at by every run, even once they've
+  expired, so a pile of them delays everyone's deliveries.
 
 ## Rules that must always hold
 1. Every tile that I'm sent meets my line's limits on dates, cloud and sharpness.
@@ -33,7 +40,9 @@ SPEC.md is silent on these. Each has the answer that the service gives today.
 - A line that fails five tries in a run is listed in `failed_lines`, and waits for the next. A try
   may use a minute of CPU time and 2 GiB.
 - A tile costs `tile_cents`, plus `exclusive_day_cents` for each exclusive day.
-- An exclusive period starts with each delivery note. Its buyer's other lines may use the scene.
+- An exclusive period starts with each delivery note, even a free one. Its buyer's other lines may
+  use the scene.
+- A note is dated just before it's saved, so a day's bill can still grow for a moment after midnight.
 - A line whose last day has passed is `expired`. It isn't a gap, but a late scene can still fill it.
 - A scene can't be changed once it's registered. Its name is unique, and its date isn't in the future.
 - An order's reference is unique for its customer.

@@ -38,7 +38,7 @@ pictures, and `exclusive_days`. Limits are inclusive, and days are in UTC.
 | Route | Who | What |
 |-|-|-|
 | `POST /accounts` | Admin | Adds a `customer`, an `operator` or an `admin` |
-| `POST /accounts/:id/token` | Admin | Issues a token, and ends the last one |
+| `POST /accounts/:id/token` | Admin | Issues a token, and ends the last one that it issued. It never ends `ADMIN_TOKEN` |
 | `PUT /tariff` | Admin | Sets the prices |
 | `POST /scenes` | Operator | Registers a scene |
 | `GET /scenes`, `/scenes/:id/pictures` | Operator | What's registered |
@@ -79,7 +79,8 @@ Of the function that decides what one run sends to one line (`plan`, in src/plan
   with fewer retakes. A line that's within its spread only gets retakes if it gains a tile too.
 
 Apart from that, an exclusive line's period comes to exactly its days, for any delivery before the
-year 10,000, and an ordinary line has none (src/terms.stet).
+year 10,000, and an ordinary line has none (src/terms.stet). And the query that searches the archive
+is only used in a snapshot, while one line is being filled (src/main.stet).
 
 **Where the proofs stop.** `plan` is given the line's tiles, their pictures, which of those are
 withdrawn, those scenes' earlier sales, and the time. Loading all that and saving the answer aren't
@@ -94,13 +95,14 @@ It checks these at each commit, whatever code made the change (src/database.stet
 - A line holds the pictures that it was last sent, and they keep its spread (2).
 - A tile's first delivery costs the line's price, and later ones are free. A note adds up, and a
   canceled tile is never delivered (3).
-- A note's exclusive period is its line's, and no sale clashes with an exclusive one (4).
+- A note's exclusive period is its line's, and no sale clashes with an exclusive one. A note's time is
+  within a minute of the database's (4).
 - A line loses a picture only to a later delivery or to its own upheld complaint about it. Upholding
   withdraws the picture for good, and a withdrawn one is never delivered (5).
 - Notes, deliveries and decided complaints don't change, and aren't deleted.
 
-It takes on trust the time at which a note says that it was issued, the price with which a line was
-saved, and that it was an operator who upheld a complaint. It doesn't check that a retake was needed.
+It takes on trust a line's price and terms, and that it was an operator who upheld a complaint. It
+doesn't check that a retake was needed.
 
 ### Only tested
 
@@ -111,6 +113,11 @@ saved, and that it was an operator who upheld a complaint. It doesn't check that
 - **Privacy (6).** Each route is tried as the wrong customer (src/main.tests), and one customer's
   replies are compared with and without another's dealings (src/access.tests). Those tests leave out
   what NOTES.md says that a customer can still work out.
-- That each of the database's checks refuses a bad write; races between runs, cancels and decisions;
-  and that a run survives crashes and lost replies.
+- That each of the database's checks refuses a bad write; races between runs, orders, scenes, cancels
+  and decisions; and that a run survives crashes, outages, lost replies and lines that fail.
 - test/largest.py sends the largest allowed requests to the built server.
+- The scripts in slow/ try years of scenes, other writers during a run, and a backlog of open lines.
+  They aren't in the gate, so run them after a change to how lines are filled. Each needs an empty
+  database in `DATABASE_URL`:
+
+      PROGRAM=tmp/main PORT=8080 URL=http://127.0.0.1:8080 slow/busy.py

@@ -139,6 +139,12 @@ test "a line only moves to new dates if it loses no tile and gains one" {
   expect chosen(states, [Scene { columns: [0, 1] }], within(2)) == "0 0 -"
 }
 
+test "a replacement counts for no more than a new tile" {
+  states: List<State> = [:delivered(march(10)), :reopened, :wanted]
+  scenes = [Scene { columns: [1], day: 8 }, Scene { columns: [2], day: 12 }]
+  expect chosen(states, scenes, within(2)) == "- - 1"
+}
+
 // These have few values, on both sides of the limits, so that scenes often overlap and tie.
 type FewDays = Int where 1 <= it <= 7
 type FewClouds = Int where 18 <= it <= 21
