@@ -76,7 +76,8 @@ Of the function that decides what one run sends to one line (`plan`, in src/plan
 - On a line with no spread, it leaves no tile missing for which there's a picture that it may send,
   and sends no retakes.
 - On a line with a spread, no other dates would fill more tiles without losing one, or fill as many
-  with fewer retakes. A line that's within its spread only gets retakes if it gains a tile too.
+  with more replacements (7), or as many of both with fewer retakes. Nor would any that fill as many
+  bill fewer. A line that's within its spread only gets retakes if it gains a tile too.
 
 Apart from that, an exclusive line's period comes to exactly its days, for any delivery before the
 year 10,000, and an ordinary line has none (src/terms.stet). And the query that searches the archive

@@ -94,6 +94,64 @@ test "a replacement keeps to the spread, and a late decision leaves a retake alo
   })
 }
 
+const ten_days_ago: Str = "2027-02-19"
+const yesterday: Str = "2027-02-28"
+
+// Returns a customer whose line 1 has a spread of one day. It has been sent scene 1, which was
+// taken ten days ago, and complaint 1 is about its tile 1.
+fn complaining_customer(ordered: [Int], sent: [Int]) -> scenarios.TestClient {
+  ann = sign_up("ann")
+  terms = Wanted { first_day: "2027-02-09", last_day: "2027-03-11", max_spread_days: 1 }
+  _ = order_line(ann, ordered, terms)
+  add_scene(ten_days_ago, sent)
+  helpers.run()
+  expect helpers.complain(ann, 1, 1, [1]).status() == 201
+  ann
+}
+
+test "a replacement comes before the same amount of new ground" {
+  with_server(() => {
+    ann = complaining_customer([1, 2], sent: [1])
+    _ = admin().post("/complaints/1/uphold", "")
+    add_scene(ten_days_ago, [1])
+    add_scene(yesterday, [2])
+    helpers.run()
+    expect held(1) == "2 -" and charges(ann) == [100, 0]
+    expect ann.get("/notes/2").text_at("deliveries.0.kind") == "replacement"
+    expect ann.get("/lines/1/tiles").text_at("items.1.state") == "wanted"
+  })
+}
+
+test "dates that cover more come before a replacement" {
+  with_server(() => {
+    ann = complaining_customer([1, 2, 3], sent: [1])
+    _ = admin().post("/complaints/1/uphold", "")
+    add_scene(ten_days_ago, [1])
+    add_scene(yesterday, [2, 3])
+    helpers.run()
+    expect held(1) == "- 3 3" and charges(ann) == [100, 200]
+    expect ann.get("/lines/1/tiles").text_at("items.0.state") == "reopened"
+  })
+}
+
+test "a replacement comes before new ground even if it needs a retake" {
+  with_server(() => {
+    ann = complaining_customer([1, 2, 3], sent: [1, 2])
+    _ = admin().post("/complaints/1/uphold", "")
+    add_scene(ten_days_ago, [3])
+    add_scene(yesterday, [1, 2])
+    for _ in 0..2 {
+      helpers.run()
+      expect held(1) == "3 3 -" and charges(ann) == [200, 0]
+    }
+
+    note = ann.get("/notes/2")
+    expect note.text_at("deliveries.0.kind") == "replacement"
+    expect note.text_at("deliveries.1.kind") == "retake"
+    expect ann.get("/lines/1/tiles").text_at("items.2.state") == "wanted"
+  })
+}
+
 test "when a decision races a run, nobody is sent the picture after it's upheld" {
   delay = 20ms * each(0..=10)
   with_server(() => {

@@ -146,24 +146,25 @@ fn Ledger.offers(self, line: Line, tile: Str) -> List<Picture> {
 }
 
 // Tries every window of dates, and returns the most tiles that the line could hold without losing
-// one, and how many of them it could then keep as they are.
-fn Ledger.best_outcome(self, line: Line) -> (Int, Int) {
-  var best = (0, 0)
+// one, how many of them could then be replacements, and how many it could then keep as they are.
+fn Ledger.best_outcome(self, line: Line) -> (Int, Int, Int) {
+  var best = (0, 0, 0)
   for start in line.terms.first_day.through(line.terms.last_day) {
     end = line.terms.max_spread_days.map(days => after(start, days)) else line.terms.last_day
-    var covered = 0, kept = 0, lost = 0
+    var covered = 0, replaced = 0, kept = 0, lost = 0
     for slot in line.slots.filter(one => not one.is_canceled) {
       if slot.held is some(held) and start <= held.taken_on <= end {
         covered += 1
         kept += 1
       } else if @offers(line, slot.tile).any(offer => start <= offer.taken_on <= end) {
         covered += 1
+        if slot.state() == "reopened" { replaced += 1 }
       } else if slot.held is not none {
         lost += 1
       }
     }
 
-    if lost == 0 { best = max(best, (covered, kept)) }
+    if lost == 0 { best = max(best, (covered, replaced, kept)) }
   }
 
   best
@@ -176,15 +177,16 @@ pub fn Ledger.judge_run(edit self, notes: [Note]) {
     for i in 0..@lines.size {
       if (@lines[i].terms.exclusive_days > 0) != is_exclusive { continue }
       best = @best_outcome(@lines[i])
-      var sent = 0
+      var sent = 0, replaced = 0
       if notes.get(next) is some(note) and note.note.line_id == @lines[i].id {
         @judge_note(i, note)
         sent = note.deliveries.size
+        replaced = note.deliveries.count(one => one.kind == "replacement")
         next += 1
       }
 
       held = @lines[i].slots.count(slot => slot.held is not none)
-      expect (held, held - sent) == best
+      expect (held, replaced, held - sent) == best
     }
   }
 

@@ -98,7 +98,7 @@ pub fn plan(line: Line, slots: [Slot], sales: [Sale], now: Moment) -> List<Deliv
   }
 
   // With a spread, no other dates that leave the line all that it has would fill more of its
-  // missing tiles, or as many with fewer retakes.
+  // missing tiles, or as many with more replacements, or as many of both with fewer retakes.
   claim every other: Window {
     if line.terms.max_spread_days == other.spread and every slot in slots {
       not is_outside(slot, other) or can_send(slot, other, line, sales, now)
@@ -106,8 +106,12 @@ pub fn plan(line: Line, slots: [Slot], sales: [Sale], now: Moment) -> List<Deliv
       fillable = slots.count(
         slot => slot.state is not :delivered(_) and can_send(slot, other, line, sales, now)
       )
+      replaceable =
+        slots.count(slot => slot.state is :reopened and can_send(slot, other, line, sales, now))
       filled(result) > fillable
+        or (filled(result) == fillable and replaced(result) > replaceable)
         or (filled(result) == fillable
+          and replaced(result) == replaceable
           and retaken(result) <= slots.count(slot => is_outside(slot, other)))
     }
   }
@@ -140,8 +144,38 @@ pub fn plan(line: Line, slots: [Slot], sales: [Sale], now: Moment) -> List<Deliv
       == gain(buyer, slots, other)
   }
 
+  prove every other: Window {
+    slots.count(slot => slot.state is :reopened and can_send(slot, other, line, sales, now))
+      == replacements(buyer, slots, other)
+  }
+
   window = best_window(buyer, slots, spread) else return List.filled(slots.size, none)
   deliver_all(buyer, slots, window)
+}
+
+// Nobody pays for more tiles than they would have on other dates that left as few missing.
+pub proof fn no_cheaper_dates(
+  line: Line,
+  slots: [Slot],
+  sales: [Sale],
+  now: Moment,
+  other: Window,
+) {
+  require line.terms.max_spread_days == other.spread
+  require every slot in slots {
+    not is_outside(slot, other) or can_send(slot, other, line, sales, now)
+  }
+
+  spec new = slots.count(slot => slot.state is :wanted and can_send(slot, other, line, sales, now))
+  spec paid =
+    slots.count(slot => slot.state is :reopened and can_send(slot, other, line, sales, now))
+  spec sent = plan(line, slots, sales, now)
+  claim filled(sent) > new + paid or billed(sent) <= new
+
+  prove billed(sent) + replaced(sent) <= filled(sent)
+  prove new + paid == slots.count(
+    slot => slot.state is not :delivered(_) and can_send(slot, other, line, sales, now)
+  )
 }
 
 // The picture is within the line's limits, isn't withdrawn, and isn't barred by an earlier sale.
@@ -166,6 +200,12 @@ spec fn is_outside(slot: Slot, window: Window) -> Bool {
 
 spec fn filled(plan: [Delivery?]) -> Int {
   plan.count(sent => sent is some(one) and one.kind is not :retake)
+}
+
+spec fn billed(plan: [Delivery?]) -> Int { plan.count(sent => sent is some(one) and one.cents > 0) }
+
+spec fn replaced(plan: [Delivery?]) -> Int {
+  plan.count(sent => sent is some(one) and one.kind is :replacement)
 }
 
 spec fn retaken(plan: [Delivery?]) -> Int {
@@ -197,7 +237,11 @@ fn Buyer.accepts(self, slot: Slot, picture: Picture) -> Bool {
 }
 
 fn Buyer.choices(self, slot: Slot) -> Choices {
-  Choices { held: slot.held(), pictures: slot.pictures.filter(picture => @accepts(slot, picture)) }
+  Choices {
+    held: slot.held(),
+    is_reopened: slot.state is :reopened,
+    pictures: slot.pictures.filter(picture => @accepts(slot, picture)),
+  }
 }
 
 fn best_window(buyer: Buyer, slots: [Slot], spread: Days) -> Window? {
@@ -242,11 +286,16 @@ fn deliver_all(buyer: Buyer, slots: [Slot], window: Window?) -> List<Delivery?> 
   }
 
   claim if window is some(days) {
-    filled(result) == gain(buyer, slots, days) and retaken(result) <= moves(slots, days)
+    filled(result) == gain(buyer, slots, days)
+      and replaced(result) == replacements(buyer, slots, days)
+      and retaken(result) <= moves(slots, days)
   }
 
   ranks = cover.rank_scenes(slots.map(slot => options(buyer, slot, window)))
-  slots.map(slot => deliver(buyer, slot, window, ranks))
+  deliveries = slots.map(slot => deliver(buyer, slot, window, ranks))
+  prove every i, slot in slots { is_right(deliveries[i], buyer, slot, window) }
+  proof deliveries_add_up(deliveries, buyer, slots, window)
+  deliveries
 }
 
 fn is_inside(day: Date, window: Window?) -> Bool { (window else return true).has(day) }

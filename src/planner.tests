@@ -139,10 +139,25 @@ test "a line only moves to new dates if it loses no tile and gains one" {
   expect chosen(states, [Scene { columns: [0, 1] }], within(2)) == "0 0 -"
 }
 
-test "a replacement counts for no more than a new tile" {
+test "a replacement comes before a new tile" {
   states: List<State> = [:delivered(march(10)), :reopened, :wanted]
   scenes = [Scene { columns: [1], day: 8 }, Scene { columns: [2], day: 12 }]
-  expect chosen(states, scenes, within(2)) == "- - 1"
+  expect chosen(states, scenes, within(2)) == "- 0 -"
+}
+
+test "more replacements come before the scene that adds the most" {
+  scenes = [
+    Scene { columns: [0], day: 5 },
+    Scene { columns: [1], day: 6 },
+    Scene { columns: [1, 2], day: 12 },
+  ]
+  expect chosen([:reopened, :reopened, :wanted], scenes, within(1)) == "0 1 -"
+}
+
+test "a replacement isn't worth losing a tile" {
+  states: List<State> = [:delivered(march(3)), :reopened, :wanted]
+  scenes = [Scene { columns: [2], day: 3 }, Scene { columns: [1, 2], day: 12 }]
+  expect chosen(states, scenes, within(1)) == "- - 0"
 }
 
 // These have few values, on both sides of the limits, so that scenes often overlap and tie.
@@ -207,25 +222,32 @@ test "the choice of scenes agrees with counting afresh at each step" (
 
 type FewSpreads = Int where 0 <= it <= 3
 
-// Tries every window, and returns the most tiles that one covers, and how many it can then leave
-// alone.
-fn best_outcome(held: [Int?], scenes: [Scene], spread: Int, is_exclusive: Bool) -> (Int, Int) {
-  var best = (0, 0)
+// Tries every window, and returns the most tiles that one covers, how many it can then replace, and
+// how many it can then leave alone.
+fn best_outcome(
+  states: [State],
+  scenes: [Scene],
+  spread: Int,
+  is_exclusive: Bool,
+) -> (Int, Int, Int) {
+  held = states.map(state => if state is :delivered(date) { some(Int(date.day)) } else { none })
+  var best = (0, 0, 0)
   for start in 0..=7 {
     inside = scenes.filter(scene => start <= scene.day <= start + spread)
-    var covered = 0, kept = 0, lost = 0
+    var covered = 0, replacing = 0, kept = 0, lost = 0
     for x, day in held {
       if day is some(taken) and start <= taken <= start + spread {
         covered += 1
         kept += 1
       } else if inside.any(scene => scene.usable_columns(is_exclusive).has(x)) {
         covered += 1
+        if states[x] is :reopened { replacing += 1 }
       } else if day is not none {
         lost += 1
       }
     }
 
-    if lost == 0 and (covered, kept) > best { best = (covered, kept) }
+    if lost == 0 { best = max(best, (covered, replacing, kept)) }
   }
 
   best
@@ -234,7 +256,7 @@ fn best_outcome(held: [Int?], scenes: [Scene], spread: Int, is_exclusive: Bool) 
 // Before the night's scenes come in, a complaint about one tile may be upheld.
 data Night { upheld: Column?, sketches: List<Sketch> }
 
-test "each night covers as much as any window could, with the fewest retakes" (
+test "each night covers as much as any window could, with the most replacements and fewest retakes" (
   nights: List<Night>,
   spread: FewSpreads,
   is_exclusive: Bool,
@@ -248,7 +270,7 @@ test "each night covers as much as any window could, with the fewest retakes" (
     }
 
     scenes += night.sketches.map(sketch => sketch.scene())
-    held = states.map(state => if state is :delivered(date) { some(Int(date.day)) } else { none })
+    best = best_outcome(states, scenes, spread, is_exclusive)
     deliveries = planned(states, scenes, terms).filter_map(sent => sent)
     for sent in deliveries {
       states[sent.tile.x] = :delivered(sent.picture.taken_on)
@@ -257,7 +279,8 @@ test "each night covers as much as any window could, with the fewest retakes" (
     }
 
     covered = states.count(state => state is :delivered(_))
-    expect (covered, covered - deliveries.size) == best_outcome(held, scenes, spread, is_exclusive)
+    replacing = deliveries.count(sent => sent.kind is :replacement)
+    expect (covered, replacing, covered - deliveries.size) == best
     expect paid == 100 * states.count(state => state is not :wanted)
   }
 }

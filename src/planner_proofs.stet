@@ -38,9 +38,22 @@ spec fn gain(buyer: Buyer, slots: [Slot], window: Window) -> Int {
   slots.count(slot => slot.state is not :delivered(_) and is_offered(buyer, slot, window))
 }
 
+// How many of those are reopened.
+spec fn replacements(buyer: Buyer, slots: [Slot], window: Window) -> Int {
+  slots.count(slot => slot.state is :reopened and is_offered(buyer, slot, window))
+}
+
 // How many delivered tiles would have to be retaken.
 spec fn moves(slots: [Slot], window: Window) -> Int {
   slots.count(slot => is_outside(slot, window))
+}
+
+proof fn deliveries_add_up(plan: [Delivery?], buyer: Buyer, slots: [Slot], window: Window?) {
+  require plan.size == slots.size
+  require every i, slot in slots { is_right(plan[i], buyer, slot, window) }
+  claim if window is some(days) { filled(plan) == gain(buyer, slots, days) }
+  claim if window is some(days) { replaced(plan) == replacements(buyer, slots, days) }
+  claim if window is some(days) { retaken(plan) <= moves(slots, days) }
 }
 
 // Puts the counts by which `windows` ranks in terms of slots.
@@ -53,12 +66,14 @@ proof fn counts_agree(buyer: Buyer, slots: [Slot], choices: [Choices], window: W
       == slots.count(slot => slot.state is :delivered(_)) + gain(buyer, slots, window)
   }
 
+  claim choices.count(tile => windows.replaces(window, tile)) == replacements(buyer, slots, window)
   claim choices.count(tile => windows.keeps(window, tile))
     == slots.count(slot => slot.state is :delivered(_)) - moves(slots, window)
   claim gain(buyer, slots, window) == 0 or any tile in choices { windows.covers(window, tile) }
 
   prove every i, slot in slots {
     choices[i].held == slot.held()
+      and choices[i].is_reopened == (slot.state is :reopened)
       and windows.covers(window, choices[i])
         == ((slot.state is :delivered(_) and not is_outside(slot, window))
           or is_offered(buyer, slot, window))
@@ -68,7 +83,10 @@ proof fn counts_agree(buyer: Buyer, slots: [Slot], choices: [Choices], window: W
 spec fn serves_as_well(chosen: Window?, other: Window, buyer: Buyer, slots: [Slot]) -> Bool {
   best = chosen else return gain(buyer, slots, other) == 0
   lead = gain(buyer, slots, best) - gain(buyer, slots, other)
-  lead > 0 or (lead == 0 and moves(slots, best) <= moves(slots, other))
+  replaced_lead = replacements(buyer, slots, best) - replacements(buyer, slots, other)
+  lead > 0
+    or (lead == 0 and replaced_lead > 0)
+    or (lead == 0 and replaced_lead == 0 and moves(slots, best) <= moves(slots, other))
 }
 
 // Any window that loses nothing is included in a ranked one, which comes no earlier than `best`.

@@ -13,8 +13,9 @@ pub fn Window.has(self, day: Date) -> Bool {
   0 <= time.days_between(@start, day) <= @spread
 }
 
-// The day of the picture that a tile has now, and the pictures that it could have.
-pub data Choices { held: Date?, pictures: List<Picture> }
+// The day of the picture that a tile has now, and the pictures that it could have. A reopened tile
+// has been paid for, and is waiting for a replacement.
+pub data Choices { held: Date?, is_reopened: Bool, pictures: List<Picture> }
 
 pub spec fn keeps(window: Window, tile: Choices) -> Bool {
   tile.held is some(day) and window.has(day)
@@ -24,11 +25,18 @@ pub spec fn covers(window: Window, tile: Choices) -> Bool {
   keeps(window, tile) or any picture in tile.pictures { window.has(picture.taken_on) }
 }
 
-// It covers more tiles than the other, or as many and with no more retakes.
+pub spec fn replaces(window: Window, tile: Choices) -> Bool {
+  tile.is_reopened and covers(window, tile)
+}
+
+// It covers more tiles than the other, or as many with more replacements, or as many of both with
+// no more retakes.
 pub spec fn is_as_good(one: Window, other: Window, tiles: [Choices]) -> Bool {
   lead = tiles.count(tile => covers(one, tile)) - tiles.count(tile => covers(other, tile))
+  replaced_lead =
+    tiles.count(tile => replaces(one, tile)) - tiles.count(tile => replaces(other, tile))
   kept_lead = tiles.count(tile => keeps(one, tile)) - tiles.count(tile => keeps(other, tile))
-  lead > 0 or (lead == 0 and kept_lead >= 0)
+  lead > 0 or (lead == 0 and (replaced_lead > 0 or (replaced_lead == 0 and kept_lead >= 0)))
 }
 
 // It covers and keeps each tile that the other does.
@@ -39,8 +47,8 @@ pub spec fn includes(one: Window, other: Window, tiles: [Choices]) -> Bool {
 }
 
 // Returns the windows that are worth trying, with those that cover the most tiles first. A tie goes
-// to the one with the fewest retakes, then the one with the scene that adds the most tiles, and
-// then the latest, which leaves the most time for another pass.
+// to the one with the most replacements, then the fewest retakes, then the one with the scene that
+// adds the most tiles, and then the latest, which leaves the most time for another pass.
 pub fn best_first(tiles: [Choices], spread: Days) -> List<Window> {
   claim every window in result { window.spread == spread }
   claim every i in 0..result.size {
@@ -61,10 +69,11 @@ pub fn best_first(tiles: [Choices], spread: Days) -> List<Window> {
   starts = all_days(days_by_tile)
   scores = starts.map(start => score(Window { start, spread }, tiles, days_by_tile, gains))
   ranked = scores.sorted().reversed()
-  windows = ranked.map(((_, _, _, start)) => Window { start, spread })
+  windows = ranked.map(((_, _, _, _, start)) => Window { start, spread })
   prove every i, window in windows {
     ranked[i].0 == tiles.count(tile => covers(window, tile))
-      and ranked[i].1 == tiles.count(tile => keeps(window, tile))
+      and ranked[i].1 == tiles.count(tile => replaces(window, tile))
+      and ranked[i].2 == tiles.count(tile => keeps(window, tile))
   }
 
   prove every start in starts { windows.has(Window { start, spread }) }
@@ -120,21 +129,29 @@ fn score(
   tiles: [Choices],
   days_by_tile: [List<Date>],
   gains: Map<(Int, Date), Int>,
-) -> (Int, Int, Int, Date) {
+) -> (Int, Int, Int, Int, Date) {
   proved require days_by_tile.size == tiles.size
   proved require every i, tile in tiles { lists_days(days_by_tile[i], tile) }
   claim result.0 == tiles.count(tile => covers(window, tile))
-  claim result.1 == tiles.count(tile => keeps(window, tile))
-  claim result.3 == window.start
+  claim result.1 == tiles.count(tile => replaces(window, tile))
+  claim result.2 == tiles.count(tile => keeps(window, tile))
+  claim result.4 == window.start
 
   prove every i, tile in tiles { window.has_any(days_by_tile[i]) == covers(window, tile) }
   covered = days_by_tile.count(days => window.has_any(days))
+  var replaced = 0
+  for at, tile in tiles {
+    invariant replaced == tiles[..at].count(done => replaces(window, done))
+
+    if tile.is_reopened and window.has_any(days_by_tile[at]) { replaced += 1 }
+  }
+
   kept = tiles.count(tile => tile.held is some(day) and window.has(day))
   best_gain = gains
       .filter_map(((_, day), gain) => if window.has(day) { some(gain) } else { none })
       .max()
     else 0
-  (covered, kept, best_gain, window.start)
+  (covered, replaced, kept, best_gain, window.start)
 }
 
 fn Choices.sorted_days(self) -> List<Date> {
