@@ -183,3 +183,19 @@ test "if a picture is withdrawn while a line is planned, the same run sends anot
     expect held(line) == if when_upheld == "1 1" { "1 1" } else { "1 2" }
   })
 }
+
+test "if a tile is reopened while its line is planned, its replacement still comes first" {
+  delay = 10ms * each(0..=20)
+  with_server(() => {
+    ann = complaining_customer([1, 2], sent: [1])
+    add_scene(ten_days_ago, [2])
+    add_scene(yesterday, [1])
+    run_id = admin().post("/runs", "").int_at("id")
+    scenarios.wait(delay)
+    expect admin().post("/complaints/1/uphold", "").status() == 200
+    was_filled_first = held(1) == "- 2"
+    helpers.await_run(run_id)
+    expect held(1) == if was_filled_first { "- 2" } else { "3 -" }
+    expect charges(ann) == [100, if was_filled_first { 100 } else { 0 }]
+  })
+}

@@ -50,9 +50,10 @@ pub fn agenda(edit tx: Tx) -> Agenda {
 // Does nothing if those scenes have nothing new to deliver, so it's safe to repeat.
 pub fn fill_line(run_id: Int, line_id: Int, scene_ids: Set<Int>) {
   found = db.snapshot(tx => survey(edit tx, line_id, scene_ids)) else return
+  reopened = found.reopened_tiles()
   proposal = cores.compute(() => found.plan()) else fail error.unavailable("the run was canceled")
   if not proposal.is_empty() {
-    db.transaction(tx => confirm(edit tx, run_id, line_id, proposal))
+    db.transaction(tx => confirm(edit tx, run_id, line_id, proposal, reopened))
   }
 }
 
@@ -78,8 +79,9 @@ fn survey(edit tx: Tx, line_id: Int, scene_ids: Set<Int>) -> Situation? {
 }
 
 // Plans again with just the proposed pictures, which is quick. So the planner's claims hold of the
-// rows as they are in this transaction, whatever has happened since the survey.
-fn confirm(edit tx: Tx, run_id: Int, line_id: Int, proposal: [Delivery]) {
+// rows as they are in this transaction, whatever has happened since the survey. `reopened` has the
+// tiles that were waiting for a replacement then.
+fn confirm(edit tx: Tx, run_id: Int, line_id: Int, proposal: [Delivery], reopened: [Tile]) {
   all = access.for_run()
   var stock = Stock {}
   for found in tx.all<TilePicture>("""
@@ -93,7 +95,11 @@ fn confirm(edit tx: Tx, run_id: Int, line_id: Int, proposal: [Delivery]) {
 
   current = load(edit tx, line_id, stock)
   deliveries = current.plan()
-  if deliveries != proposal {
+
+  // A tile that has been reopened since can favor other dates, whose pictures aren't loaded here.
+  may_prefer_other_dates =
+    current.line.terms.max_spread_days is not none and current.reopened_tiles() != reopened
+  if deliveries != proposal or may_prefer_other_dates {
     fail error.unavailable("the line changed while it was planned")
   }
 
@@ -127,6 +133,10 @@ data Situation { line: planner.Line, slots: List<Slot>, sales: List<Sale>, now: 
 
 fn Situation.plan(self) -> List<Delivery> {
   planner.plan(@line, @slots, @sales, @now).filter_map(delivery => delivery)
+}
+
+fn Situation.reopened_tiles(self) -> List<Tile> {
+  @slots.filter_map(slot => if slot.state is :reopened { some(slot.tile) } else { none })
 }
 
 fn load(edit tx: Tx, line_id: Int, take stock: Stock) -> Situation {
