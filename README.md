@@ -59,6 +59,11 @@ Each role can use the routes of those below it. A customer reads their own rows,
 everyone's. If a list has a `next`, pass it as `?after=` for the next page. To retry a write safely,
 send an `idempotency-key` header.
 
+A customer may have at most 250,000 tiles in state `wanted`, over all of their lines, including
+expired ones. A tile on two lines counts twice. An order that would pass that is refused whole, with
+409 `too_many_wanted_tiles`. Delivered, reopened and canceled tiles don't count, so a delivery or a
+cancel makes room at once.
+
 ## What's proved, checked and tested
 
 The numbers are those of the rules in NOTES.md.
@@ -111,6 +116,11 @@ doesn't check that a retake was needed.
   prices and passing days go through the server. A slow model judges each run, and gives the tiles,
   bills and gaps that the server has to show. This is what covers loading, saving and prices.
 - **The choice of scenes** and of dates, each against a slow model (src/planner.tests).
+- **That a plan is made again** if a complaint on a line with a spread is upheld before it's saved,
+  so that the replacement still comes first (7, src/complaints.tests).
+- **The limit on wanted tiles (8),** at its real size and with orders sent at once (src/orders.tests
+  and test/wanted_limit.py). Each order counts them in its own transaction. The database has no rule
+  for it.
 - **Privacy (6).** Each route is tried as the wrong customer (src/main.tests), and one customer's
   replies are compared with and without another's dealings (src/access.tests). Those tests leave out
   what NOTES.md says that a customer can still work out.

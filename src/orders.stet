@@ -22,6 +22,7 @@ pub fn add_routes(edit router: http.Router<Text>) {
 
 const max_lines = 20
 const max_lines_per_day = 1_000
+const max_wanted_tiles = 250_000
 
 data NewLine is Json { tiles: Area, terms: Terms }
 
@@ -47,6 +48,7 @@ fn place(user: MaybeStaff<Text>, edit tx: Tx, new: NewOrder) -> Created<OrderWit
     """)
     else fail error.conflict("You have an order with that reference.", code: "reference_taken")
 
+  check_room(user, edit tx, new.lines.sum(line => line.tiles.size))
   for line in new.lines { add_line(user, edit tx, order.id, line, prices) }
   Created(with_lines(user, edit tx, order))
 }
@@ -58,6 +60,21 @@ fn check_quota(user: MaybeStaff<Text>, edit tx: Tx, added: Size) {
     where placed.placed_at > {Clock.now() - 24h}
     """))
   if recent > max_lines_per_day - added { fail error.new(429, code: "daily_quota") }
+}
+
+// The ids and `is_open` are for the index. Without them, Postgres reads everyone's slots.
+fn check_room(user: MaybeStaff<Text>, edit tx: Tx, added: Int) {
+  wanted = row.required(tx.one<Int>("""
+    select count(*) from {access.own_slots(user)}
+    where line_id = any(array(select line.id from {access.own_lines(user)} line))
+      and is_open and state = 'wanted'
+    """))
+  if wanted > max_wanted_tiles - added {
+    fail error.conflict(
+      "You may have at most {max_wanted_tiles} wanted tiles, and have {wanted}. Canceling lines makes room.",
+      code: "too_many_wanted_tiles",
+    )
+  }
 }
 
 data NewSlot is Row { tile: Tile }

@@ -77,3 +77,57 @@ test "a customer can order 1,000 lines a day" {
     expect ann.post("/orders", order_body("more", [1])).status() == 201
   })
 }
+
+// Returns a customer who wants that many tiles. Line 1 has tiles 1 to 3, and line 2 has the rest,
+// which no order could put on one line.
+fn customer_who_wants(count: Int) -> scenarios.TestClient {
+  bo = sign_up("bo")
+  _ = order_line(bo, [1, 2, 3])
+  _ = order_line(bo, [4])
+  helpers.send_sql(
+    "insert into slot (line_id, tile) select 2, x || ',1' from generate_series(5, {count}::int) x"
+  )
+  bo
+}
+
+test "an order past 250,000 wanted tiles uses no quota, and any other refusal comes first" {
+  set_time_limit(5m)
+  with_server(() => {
+    bo = customer_who_wants(250_000 - 998)
+    refused = bo.post("/orders", order_body("0", List.filled_by(999, x => x)))
+    expect refused.status() == 409 and refused.text_at("code") == "too_many_wanted_tiles"
+    expect refused.text_at("error")
+      == "You may have at most 250000 wanted tiles, and have 249002. Canceling lines makes room."
+
+    // These use up both the room and the day's quota.
+    for n in 0..49 {
+      expect bo.post("/orders", order_body("{n}", [1], line_count: 20)).status() == 201
+    }
+
+    expect bo.post("/orders", order_body("0", [1, 2], line_count: 18)).contains("reference_taken")
+    expect bo.post("/orders", order_body("last", [1], line_count: 18)).status() == 201
+    expect bo.post("/orders", order_body("more", [1])).status() == 429
+    backward = order_body("more", [1], Wanted { last_day: "2027-01-31" })
+    expect bo.post("/orders", backward).status() == 400
+  })
+}
+
+test "a customer who is already past the limit can do all but order" {
+  set_time_limit(5m)
+  with_server(() => {
+    bo = customer_who_wants(250_010)
+    helpers.add_scene("2027-02-10", [1, 2])
+    helpers.run()
+    expect helpers.complain(bo, 1, 1, [1]).status() == 201
+    expect admin().post("/complaints/1/uphold", "").status() == 200
+    expect bo.post("/lines/1/cancel", "").int_at("tiles.canceled") == 1
+
+    // One tile is reopened, one delivered and one canceled.
+    refused = bo.post("/orders", order_body("more", [1]))
+    expect refused.status() == 409 and refused.contains("have 250007.")
+
+    helpers.add_scene("2027-02-11", [1])
+    helpers.run()
+    expect helpers.held(1) == "2 1 -"
+  })
+}

@@ -12,9 +12,11 @@ ADMIN = "the admin's token for this script"
 TODAY = datetime.datetime.now(datetime.timezone.utc).date()
 
 
-def call(method, path, body=None, token=ADMIN, status=(200, 201, 202)):
+def call(method, path, body=None, token=ADMIN, status=(200, 201, 202), key=None):
     data = None if body is None else json.dumps(body).encode()
     headers = {"Authorization": f"Bearer {token}", "Content-Type": "application/json"}
+    if key is not None:
+        headers["Idempotency-Key"] = key
     request = urllib.request.Request(os.environ["URL"] + path, data, headers, method=method)
     try:
         reply = urllib.request.urlopen(request, timeout=60)
