@@ -7,7 +7,7 @@ import threading
 from concurrent.futures import ThreadPoolExecutor
 
 sys.path.append(os.path.join(os.path.dirname(__file__), "..", "test"))
-from client import add_scene, call, order_lines, run, sign_up, square, with_server
+from client import add_scene, call, day, new_order, order_lines, run, sign_up, square, with_server
 
 
 def exercise():
@@ -21,6 +21,15 @@ def exercise():
     for night in range(500):
         add_scene(square(50), days_ago=night)
     lines = order_lines(ann, square(50), count=3, max_spread_days=3, exclusive_days=2)
+
+    # These take her to the limit, so each order that she tries reads the lines that are being filled.
+    # They start after the archive ends, since searching it would add about a second for each.
+    for count in [20, 20, 20, 20, 17]:
+        order_lines(ann, [f"{x},2" for x in range(2500)], count, first_day=day(10))
+
+    def order_too_much(_):
+        refusal = call("POST", "/orders", new_order(elsewhere, count=4), ann, status=[409])
+        assert refusal["code"] == "too_many_wanted_tiles"
 
     def order_and_cancel(_):
         call("POST", f"/lines/{order_lines(bo, ['0,1'])[0]}/cancel", token=bo)
@@ -41,7 +50,8 @@ def exercise():
             write(n)
 
     with ThreadPoolExecutor() as pool:
-        writers = [pool.submit(repeat, f) for f in [order_and_cancel, complain_and_uphold, register]]
+        writes = [order_too_much, order_and_cancel, complain_and_uphold, register]
+        writers = [pool.submit(repeat, write) for write in writes]
         try:
             run(seconds=120)
         finally:

@@ -75,9 +75,13 @@ def add_scene(tiles, days_ago=0, cloud=0):
     return call("POST", "/scenes", scene)["id"]
 
 
-def order_lines(token, tiles, count=1, **terms):
+def new_order(tiles, count=1, **terms):
     terms = {"first_day": day(-4000), "last_day": day(30), "max_cloud": 20, "min_sharpness": 50, **terms}
-    order = {"reference": str(uuid.uuid4()), "lines": [{"tiles": tiles, "terms": terms}] * count}
+    return {"reference": str(uuid.uuid4()), "lines": [{"tiles": tiles, "terms": terms}] * count}
+
+
+def order_lines(token, tiles, count=1, **terms):
+    order = new_order(tiles, count, **terms)
     return [line["id"] for line in call("POST", "/orders", order, token)["lines"]]
 
 
