@@ -1,7 +1,9 @@
 # Notes
 
 ## Open questions
-None.
+- **Is 250,000 wanted tiles low enough once the archive is long?** It bounds what one customer leaves
+  open, but each run still searches for all of it. With 500 nights of scenes, unfillable lines up to
+  the limit added about 100 s to a run.
 
 ## Rules that must always hold
 1. Every tile that I'm sent meets my line's limits on dates, cloud and sharpness.
@@ -23,6 +25,8 @@ None.
 - A line with a spread first takes the dates that cover the most tiles without losing one that it
   holds. Ties go to the dates that replace the most reopened tiles, then to fewer retakes, then the
   scene that adds the most, and then the latest dates.
+- Dates are compared by the pictures that may be sent when the run plans the line. If one of its
+  tiles is reopened before the plan is saved, it's planned again, which uses one of its tries.
 - A line with a spread gets what's usable at once. If it later moves to other dates, the tiles left
   outside them are retaken for free.
 - A line that fails five tries in a run is listed in `failed_lines`, and waits for the next. A try

@@ -92,7 +92,8 @@ is only used in a snapshot, while one line is being filled (src/main.stet).
 withdrawn, those scenes' earlier sales, and the time. Loading all that and saving the answer aren't
 proved, and nor is anything about a route. The proofs are about calls that return: if one panics or
 takes too long, the line is listed in `failed_lines`. They don't say which scene is chosen among
-those that may be sent, or how other ties between dates are broken.
+those that may be sent, or how other ties between dates are broken. "Other dates" are judged by the
+pictures that were found when the line was planned, a moment before it's saved.
 
 ### Checked by the database
 
