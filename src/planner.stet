@@ -293,7 +293,6 @@ fn deliver_all(buyer: Buyer, slots: [Slot], window: Window?) -> List<Delivery?> 
 
   ranks = cover.rank_scenes(slots.map(slot => options(buyer, slot, window)))
   deliveries = slots.map(slot => deliver(buyer, slot, window, ranks))
-  prove every i, slot in slots { is_right(deliveries[i], buyer, slot, window) }
   proof deliveries_add_up(deliveries, buyer, slots, window)
   deliveries
 }

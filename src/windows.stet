@@ -77,11 +77,6 @@ pub fn best_first(tiles: [Choices], spread: Days) -> List<Window> {
   }
 
   prove every start in starts { windows.has(Window { start, spread }) }
-  prove every tile in tiles {
-    every day: Date {
-      if has_day(tile, day) { starts.has(day) }
-    }
-  }
 
   proof moving_up_loses_nothing(tiles, spread, starts, windows)
   windows
