@@ -1,9 +1,7 @@
 # Notes
 
 ## Open questions
-- **Is 250,000 wanted tiles low enough once the archive is long?** It bounds what one customer leaves
-  open, but each run still searches for all of it. With 500 nights of scenes, unfillable lines up to
-  the limit added about 100 s to a run.
+None.
 
 ## Rules that must always hold
 1. Every tile that I'm sent meets my line's limits on dates, cloud and sharpness.
@@ -11,10 +9,13 @@
 3. I pay for a tile once per line, and only when it's delivered. A replacement is free.
 4. Nobody else is sent a scene that I bought exclusively, until my period ends.
 5. I only lose a delivered tile if my complaint is upheld, and that picture is never sent again.
-6. No other customer sees or changes my orders, delivery notes, bills or complaints.
+6. No other customer sees or changes my orders, delivery notes, credit notes, bills or complaints.
 7. I'm never billed for new ground when other dates would have covered as much of my line and
    replaced more of what I paid for. Dates that would lose a tile that I hold are ruled out by 5.
 8. No order takes me past 250,000 wanted tiles, even if I send several at once.
+9. Once my line is closed, its charges less its credits are always exactly its price for each tile
+   that I still hold.
+10. Relaxing a line never makes me lose a tile or pay for one twice.
 
 ## Other rules
 - Nothing is delivered until an operator starts a run. It fills exclusive lines and then the rest,
@@ -27,6 +28,9 @@
   scene that adds the most, and then the latest dates.
 - Dates are compared by the pictures that may be sent when the run plans the line. If one of its
   tiles is reopened before the plan is saved, it's planned again, which uses one of its tries.
+- A run plans a line by the terms that it has when its turn comes. If it's relaxed before the plan is
+  saved, the plan stands, unless the line has a spread and either waits for a replacement (7) or would
+  now use those pictures differently. Then it's planned again, which uses one of its tries.
 - A line with a spread gets what's usable at once. If it later moves to other dates, the tiles left
   outside them are retaken for free.
 - A line that fails five tries in a run is listed in `failed_lines`, and waits for the next. A try
@@ -35,19 +39,28 @@
   would have had.
 - The admin sets one tariff. A tile costs `tile_cents`, plus `exclusive_day_cents` for each exclusive
   day. A line keeps the price at which it was ordered.
-- Nothing is refunded, even if a complaint is upheld and no replacement ever comes.
+- Only a closed line is credited, at its own price, for each tile that it paid for and no longer
+  holds. If that price is 0, it still gets its credit note.
+- A closed line stays closed, and is never sent anything again, even by a run that's under way.
+- Closing a line ends no exclusive period, and a credited tile's scene still counts as one that the
+  customer has had.
+- A line's terms can only be loosened. It keeps its price, its exclusive days, its place in a run and
+  its tiles' states.
+- Relaxing is refused with 400, 404, `line_closed` or `not_looser`, in that order. A last day before
+  the first is tighter, so it gets `not_looser`.
 - An exclusive line takes no scene that another customer has had. One exclusive tile reserves its
   whole scene.
 - An exclusive period starts with each delivery note, even a free one. Its buyer's other lines may
   use the scene.
-- A note is dated just before it's saved, so a day's bill can still grow for a moment after midnight.
+- A delivery note or a credit note is dated just before it's saved, so a day's bill can still change
+  for a moment after midnight.
 - A line whose last day has passed is `expired`. It isn't a gap, but a late scene can still fill it.
 - A scene can't be changed once it's registered. Its name is unique, and its date isn't in the future.
 - An order's reference is unique for its customer.
 - A complaint is about pictures that the line holds, and a picture has one pending at a time.
   Complaints have no other limit. A decision is final, but a dismissed complaint can be made again.
 - Upholding withdraws those pictures from all later deliveries. Other lines that hold them keep them.
-- A canceled line still gets free replacements for the tiles that it paid for.
+- A canceled or expired line still gets free replacements for the tiles that it paid for.
 - A gap's value is the line's price for each missing tile, even one that's paid for. That's divided
   by the days left, counting today. Ties go to the earlier deadline, then the older line.
 - A gap's deadline is the last day on which a new picture would fit the line's dates and spread. Once
@@ -57,7 +70,7 @@
 - The limit on wanted tiles is an order's last check, so any other refusal comes first. A refused
   order uses neither its reference nor the daily quota.
 - A customer who is already past that limit keeps their lines, which are filled as usual. The limit
-  never stops a run, a complaint, a decision or a cancel.
+  stops nothing but orders.
 - Ids count up across all customers, so they show how many orders, lines, notes and complaints there
   are. And what a line is sent can show that someone else had a scene, or had a complaint about a
   picture upheld. Neither says who.
