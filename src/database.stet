@@ -319,5 +319,13 @@ pub Migrations is db.Schema {
       "note",
       "new.issued_at between now() - interval '1 minute' and now() + interval '1 minute'",
     ),
+
+    // It's null while a line still has the terms that it was ordered with.
+    db.step("add_ordered_terms", "alter table line add ordered_terms jsonb"),
+    db_rules.on_update(
+      "ordered_terms_are_final",
+      "line",
+      "old.ordered_terms is null or new.ordered_terms = old.ordered_terms",
+    ),
   ]
 }

@@ -312,3 +312,14 @@ test "the database refuses to undo a decision" {
     expect refusal("delete from complaint").contains("complaint_is_kept")
   })
 }
+
+test "the database refuses to change the terms that a relaxed line was ordered with" {
+  with_server(() => {
+    ann = sign_up("ann")
+    _ = helpers.relax(ann, order_line(ann, [1]), `{"max_cloud":30}`)
+    changes: List<Sql> = ["null", "ordered_terms - 'max_cloud'"]
+    for change in changes {
+      expect refusal("update line set ordered_terms = {change}").contains("ordered_terms_are_final")
+    }
+  })
+}

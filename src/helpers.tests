@@ -3,6 +3,7 @@
 import json { Json }
 import keys { FakeKeys }
 import sql
+import time
 import server/db { Schema }
 import server/scenarios { Reply, TestClient, as_user, becomes_true, kill, start, wait }
 import server/test_db
@@ -81,6 +82,19 @@ pub fn order_line(customer: TestClient, columns: [Int], terms: Wanted = Wanted {
   customer.post("/orders", order_body(reference, columns, terms)).int_at("lines.0.id")
 }
 
+pub fn relax(customer: TestClient, line: Int, body: Str) -> Reply {
+  customer.post("/lines/{line}/relax", body)
+}
+
+// Returns the date that many days after the scene's first, or before it.
+pub fn day(offset: Int) -> Text {
+  first = time.parse("2027-03-01T00:00:00Z") else panic("that's a valid time")
+  "{time.date(first + 24h * offset)}"
+}
+
+// From 20 days ago to 10 days ago.
+pub fn past_dates() -> Wanted { Wanted { first_day: day(-20), last_day: day(-10) } }
+
 // Time passes quickest while the server is off.
 pub fn pass_days(days: Int) {
   kill()
@@ -138,4 +152,8 @@ pub fn complain(
     .put("reason", reason)
     .finish()
   customer.post("/complaints", body)
+}
+
+pub fn uphold(complaint: Reply) {
+  expect admin().post("/complaints/{complaint.int_at("id")}/uphold", "").status() == 200
 }

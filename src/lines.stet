@@ -1,4 +1,5 @@
-// How far each line has been filled. A line has a slot for each of its tiles.
+// How far each line has been filled, and what its customer can do if it falls short. A line has a
+// slot for each of its tiles.
 import error
 import json { Json }
 import sql { Row }
@@ -9,12 +10,13 @@ import server/row_ids { Id }
 import server/verbs { Verbs }
 import ./access { Orders }
 import ./grid { Tile }
-import ./terms { Terms }
+import ./terms { Relaxation, Terms }
 
 pub fn add_routes(edit router: http.Router<Text>) {
   router.query("GET /lines/:id", show_line)
   router.query("GET /lines/:id/tiles", list_tiles)
   router.change("POST /lines/:id/cancel", cancel)
+  router.change("POST /lines/:id/relax", relax)
 }
 
 // A reopened slot has been paid for, and lost its picture to a complaint.
@@ -32,6 +34,7 @@ pub data Line {
   id: Int,
   order_id: Int,
   terms: Terms,
+  ordered_terms: Terms,
   tile_cents: Int,
   status: Status,
   tiles: Counts,
@@ -39,7 +42,14 @@ pub data Line {
 
 pub Line is Json
 
-data LineRow is Row { id: Int, order_id: Int, terms: Terms, tile_cents: Int, tiles: Counts }
+data LineRow is Row {
+  id: Int,
+  order_id: Int,
+  terms: Terms,
+  ordered_terms: json.AsText<Terms>?,  // none until it's first relaxed
+  tile_cents: Int,
+  tiles: Counts,
+}
 
 fn LineRow.status(self, today: Date) -> Status {
   if @tiles.wanted == 0 and @tiles.reopened == 0 {
@@ -55,6 +65,7 @@ fn LineRow.view(self) -> Line {
     id: @id,
     order_id: @order_id,
     terms: @terms,
+    ordered_terms: @ordered_terms?.value else @terms,
     tile_cents: @tile_cents,
     status,
     tiles: @tiles,
@@ -88,6 +99,24 @@ fn cancel(user: MaybeStaff<Text>, edit tx: Tx, id: Int) -> Line {
   tx.execute("""
     update {access.own_slots(user)} set state = 'canceled' where line_id = {id} and state = 'wanted'
     """)
+  show_line(user, edit tx, id)
+}
+
+fn relax(user: MaybeStaff<Text>, edit tx: Tx, id: Int, asked: Relaxation) -> Line {
+  lines = access.own_lines(user)
+  current = error.found(tx.one<Terms>("select * from {lines} where id = {id}"))
+  eased = current.relaxed(asked)
+    else fail error.conflict("Each term must be the same or looser.", code: "not_looser")
+  if eased != current {
+    tx.must_change("""
+      update {lines}
+      set first_day = {eased.first_day}, last_day = {eased.last_day}, max_cloud = {eased.max_cloud},
+        min_sharpness = {eased.min_sharpness}, max_spread_days = {eased.max_spread_days},
+        ordered_terms = coalesce(ordered_terms, {json.AsText(current)})
+      where id = {id}
+      """)
+  }
+
   show_line(user, edit tx, id)
 }
 

@@ -38,3 +38,66 @@ pub fn Terms.exclusive_until(self, delivered_at: Moment) -> Moment? {
 
   if @is_exclusive() { delivered_at + 24h * @exclusive_days } else { none }
 }
+
+// The terms that a customer may ease. One that's none stays as it is.
+pub data Relaxation {
+  first_day: Date? = none,
+  last_day: Date? = none,
+  max_cloud: Cloud? = none,
+  min_sharpness: Sharpness? = none,
+  max_spread_days: Days? = none,
+}
+
+pub Relaxation is Json
+
+// Returns none if any term would be tighter.
+pub fn Terms.relaxed(self, asked: Relaxation) -> Terms? {
+  // It's refused just when one of the values asks for more than the line does.
+  claim (result is none)
+    == ((asked.first_day is some(first) and first > @first_day)
+      or (asked.last_day is some(last) and last < @last_day)
+      or (asked.max_cloud is some(cloud) and cloud < @max_cloud)
+      or (asked.min_sharpness is some(sharpness) and sharpness > @min_sharpness)
+      or (asked.max_spread_days is some(days) and @allows_spread(days + 1)))
+
+  // Any pictures that the line could hold before, it still can.
+  claim if result is some(eased) {
+    every picture: Picture { eased.accepts(picture) or not @accepts(picture) }
+  }
+
+  claim if result is some(eased) {
+    every days: Int { eased.allows_spread(days) or not @allows_spread(days) }
+  }
+
+  claim if result is some(eased) { eased.exclusive_days == @exclusive_days }
+
+  new = Terms {
+    first_day: asked.first_day else @first_day,
+    last_day: asked.last_day else @last_day,
+    max_cloud: asked.max_cloud else @max_cloud,
+    min_sharpness: asked.min_sharpness else @min_sharpness,
+    max_spread_days: asked.max_spread_days else @max_spread_days,
+    exclusive_days: @exclusive_days,
+  }
+
+  if new.is_as_loose_as(self) { new } else { none }
+}
+
+fn Terms.is_as_loose_as(self, other: Terms) -> Bool {
+  is_as_wide = match @max_spread_days {
+    none => true
+    some(ours) => other.max_spread_days is some(theirs) and ours >= theirs
+  }
+
+  is_as_wide
+    and @first_day <= other.first_day
+    and @last_day >= other.last_day
+    and @max_cloud >= other.max_cloud
+    and @min_sharpness <= other.min_sharpness
+}
+
+// The line may hold two pictures that were taken this many days apart.
+spec fn Terms.allows_spread(self, days: Int) -> Bool {
+  most = @max_spread_days else return true
+  days <= most
+}
