@@ -10,6 +10,7 @@ import ./grid { Picture, Tile }
 import ./lines { SlotState }
 import ./planner { Delivery, Slot }
 import ./rights { Sale }
+import ./terms { Terms }
 
 data Candidate is Row { line_id: Int, is_open: Bool, found: TilePicture }
 data TilePicture is Row { tile: Tile, picture: Picture, is_withdrawn: Bool }
@@ -50,10 +51,10 @@ pub fn agenda(edit tx: Tx) -> Agenda {
 // Does nothing if those scenes have nothing new to deliver, so it's safe to repeat.
 pub fn fill_line(run_id: Int, line_id: Int, scene_ids: Set<Int>) {
   found = db.snapshot(tx => survey(edit tx, line_id, scene_ids)) else return
-  reopened = found.reopened_tiles()
+  owed = found.owed()
   proposal = cores.compute(() => found.plan()) else fail error.unavailable("the run was canceled")
   if not proposal.is_empty() {
-    db.transaction(tx => confirm(edit tx, run_id, line_id, proposal, reopened))
+    db.transaction(tx => confirm(edit tx, run_id, line_id, proposal, owed))
   }
 }
 
@@ -79,9 +80,9 @@ fn survey(edit tx: Tx, line_id: Int, scene_ids: Set<Int>) -> Situation? {
 }
 
 // Plans again with just the proposed pictures, which is quick. So the planner's claims hold of the
-// rows as they are in this transaction, whatever has happened since the survey. `reopened` has the
-// tiles that were waiting for a replacement then.
-fn confirm(edit tx: Tx, run_id: Int, line_id: Int, proposal: [Delivery], reopened: [Tile]) {
+// rows as they are in this transaction, whatever has happened since the survey. `owed` is what
+// the line was waiting for then.
+fn confirm(edit tx: Tx, run_id: Int, line_id: Int, proposal: [Delivery], owed: Owed?) {
   all = access.for_run()
   var stock = Stock {}
   for found in tx.all<TilePicture>("""
@@ -96,9 +97,9 @@ fn confirm(edit tx: Tx, run_id: Int, line_id: Int, proposal: [Delivery], reopene
   current = load(edit tx, line_id, stock)
   deliveries = current.plan()
 
-  // A tile that has been reopened since can favor other dates, whose pictures aren't loaded here.
-  may_prefer_other_dates =
-    current.line.terms.max_spread_days is not none and current.reopened_tiles() != reopened
+  // If a tile has been reopened since, or the terms relaxed, other dates may now have more
+  // replacements. Their pictures aren't loaded here.
+  may_prefer_other_dates = current.line.terms.max_spread_days is not none and current.owed() != owed
   if deliveries != proposal or may_prefer_other_dates {
     fail error.unavailable("the line changed while it was planned")
   }
@@ -135,8 +136,12 @@ fn Situation.plan(self) -> List<Delivery> {
   planner.plan(@line, @slots, @sales, @now).filter_map(delivery => delivery)
 }
 
-fn Situation.reopened_tiles(self) -> List<Tile> {
-  @slots.filter_map(slot => if slot.state is :reopened { some(slot.tile) } else { none })
+// The tiles that are waiting for a replacement, and the terms that it has to meet.
+data Owed { tiles: List<Tile>, terms: Terms }
+
+fn Situation.owed(self) -> Owed? {
+  tiles = @slots.filter_map(slot => if slot.state is :reopened { some(slot.tile) } else { none })
+  if tiles.is_empty() { none } else { Owed { tiles, terms: @line.terms } }
 }
 
 fn load(edit tx: Tx, line_id: Int, take stock: Stock) -> Situation {

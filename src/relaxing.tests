@@ -132,3 +132,37 @@ test "when a line is relaxed several ways at once, none of them is lost" {
     expect shown.json_at("ordered_terms") == ordered
   })
 }
+
+test "if a line is relaxed while it's planned, its replacement still comes first" {
+  delay = 10ms * each(0..=20)
+  with_server(() => {
+    ann = sign_up("ann")
+    line = order_line(ann, [1, 2], Wanted { ..past_dates(), max_spread_days: 1 })
+    add_scene(day(-18), [1])
+    helpers.run()
+    uphold(complain(ann, line, 1, [1]))
+    add_scene(day(-12), [2])
+    add_scene(day(-1), [1])
+    run_id = admin().post("/runs", "").int_at("id")
+    scenarios.wait(delay)
+    was_filled_first = relax(ann, line, `{"last_day":"2027-03-31"}`).int_at("tiles.delivered") == 1
+    helpers.await_run(run_id)
+    expect held(line) == if was_filled_first { "- 2" } else { "3 -" }
+    expect charges(ann) == [100, if was_filled_first { 100 } else { 0 }]
+  })
+}
+
+test "a line that's owed nothing is filled even while it keeps being relaxed" {
+  with_server(() => {
+    ann = sign_up("ann")
+    line = order_line(ann, [1], Wanted { max_spread_days: 0 })
+    add_scene(day(-1), [1])
+    run_id = admin().post("/runs", "").int_at("id")
+    for days in 1..=30 {
+      expect relax(ann, line, json.object().put("max_spread_days", days).finish()).status() == 200
+    }
+
+    expect held(line) == "1" and charges(ann) == [100]
+    helpers.await_run(run_id)
+  })
+}
