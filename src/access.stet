@@ -215,6 +215,23 @@ pub fn visible_complaints(user: MaybeStaff<Text>) -> sql.Rows<Complaints> {
 
 pub fn complaints(staff: Staff<Text>) -> All<Complaints> { Complaints.whole().for_staff(staff) }
 
+// ## Credit notes
+
+pub type Credits {}
+
+Credits is tables.OfMember {
+  name = "credit"
+  outlives = ["tiles"]  // as for a complaint
+  member_column = "customer_id"
+}
+
+pub fn own_credits(user: MaybeStaff<Text>) -> sql.Writable<Credits> {
+  Credits.writable(user.caller.owner())
+}
+
+pub fn visible_credits(user: MaybeStaff<Text>) -> sql.Rows<Credits> { visible<Credits>(user) }
+pub fn credits(staff: Staff<Text>) -> All<Credits> { Credits.whole().for_staff(staff) }
+
 // ## What a run reaches
 
 pub data RunTables {

@@ -9,6 +9,7 @@ import server/row
 import server/row_ids { Id }
 import server/verbs { Verbs }
 import ./access { Complaints }
+import ./credits
 import ./grid { Area, Tile }
 
 pub fn add_routes(edit router: http.Router<Text>) {
@@ -93,6 +94,9 @@ fn uphold(staff: Staff<Text>, edit tx: Tx, id: Int) -> Complaint {
     where line_id = {complaint.line_id} and scene_id = {complaint.scene_id}
       and tile = any({complaint.tiles})
     """)
+
+  // A closed line gets no replacement, so it's credited instead.
+  credits.settle_as_staff(staff, edit tx, complaint.line_id)
   complaint
 }
 

@@ -327,5 +327,48 @@ pub Migrations is db.Schema {
       "line",
       "old.ordered_terms is null or new.ordered_terms = old.ordered_terms",
     ),
+
+    // An older build can't read a credited tile, and its bills would leave out the credit notes.
+    db.step(
+      "create_credit",
+      """
+        alter table line add is_closed boolean not null default false;
+        create table credit (
+          id bigserial primary key,
+          customer_id bigint not null,
+          line_id bigint not null,
+          issued_at timestamptz not null default now(),
+          tiles text[] not null check (cardinality(tiles) > 0),
+          cents bigint not null,
+          foreign key (customer_id, line_id) references line (customer_id, id));
+        create index credit_by_customer on credit (customer_id, id);
+        create index credit_by_line on credit (line_id, id)
+        """,
+    ).block_rollback(),
+
+    // It's the rule that it replaces, but an upheld complaint may also leave a tile credited.
+    db_rules.always(
+      "line_holds_what_was_last_sent",
+      "line",
+      """
+        not exists (
+          select slot.tile, slot.state in ('reopened', 'credited'), last.scene_id
+          from slot left join lateral (
+            select scene_id from delivery
+            where delivery.line_id = line.id and delivery.tile = slot.tile
+            order by note_id desc limit 1) last on true
+          where slot.line_id = line.id
+            and (slot.state in ('reopened', 'credited') or slot.scene_id is distinct from last.scene_id)
+          except
+          select unnest(tiles), true, scene_id from complaint
+          where complaint.line_id = line.id and status = 'upheld')
+        and not exists (
+          select tile, scene_id from slot where slot.line_id = line.id
+          intersect
+          select unnest(tiles), scene_id from complaint
+          where complaint.line_id = line.id and status = 'upheld')
+        """,
+    ),
+    db_rules.drop("line_holds_what_was_sent"),
   ]
 }

@@ -166,12 +166,12 @@ test "the database refuses a line that doesn't hold what it was last sent" {
       "update slot set scene_id = 3, taken_on = '2027-02-11' where tile = '1,0'",
     ]
     for statement in wrong {
-      expect refusal(statement).contains("line_holds_what_was_sent")
+      expect refusal(statement).contains("line_holds_what_was_last_sent")
     }
 
     expect refusal(delivery(retake)) == "accepted"
     back = refusal("update slot set scene_id = 1, taken_on = '2027-02-10' where tile = '1,0'")
-    expect back.contains("line_holds_what_was_sent")
+    expect back.contains("line_holds_what_was_last_sent")
   })
 }
 
@@ -202,13 +202,18 @@ test "the database refuses to take a tile away unless a complaint about it is up
     }
 
     send_sql(complaint(1, 1, "1,0"))
-    for state in ["reopened", "wanted", "canceled"] {
-      expect refusal(take_away("1,0", state)).contains("line_holds_what_was_sent")
+    for state in ["reopened", "wanted", "canceled", "credited"] {
+      expect refusal(take_away("1,0", state)).contains("line_holds_what_was_last_sent")
     }
 
     // A reopened tile has been paid for, and one that was never delivered hasn't.
-    for (tile, state) in [("2,0", "wanted"), ("2,0", "canceled"), ("4,0", "reopened")] {
-      expect refusal(take_away(tile, state)).contains("line_holds_what_was_sent")
+    for (tile, state) in [
+      ("2,0", "wanted"),
+      ("2,0", "canceled"),
+      ("4,0", "reopened"),
+      ("4,0", "credited"),
+    ] {
+      expect refusal(take_away(tile, state)).contains("line_holds_what_was_last_sent")
     }
   })
 }
@@ -230,7 +235,7 @@ test "the database refuses a delivery for a canceled tile" {
     add_scene("2027-02-11", [4])
     send_sql(take_away("4,0", "canceled"))
     expect refusal(delivery(Sent {})).contains("canceled_tile_stays_canceled")
-    expect refusal(delivery(Sent { fills_slot: false })).contains("line_holds_what_was_sent")
+    expect refusal(delivery(Sent { fills_slot: false })).contains("line_holds_what_was_last_sent")
     expect refusal(take_away("4,0", "wanted")).contains("canceled_tile_stays_canceled")
   })
 }
@@ -283,15 +288,13 @@ test "the database refuses to send a picture again once a complaint about it is 
     put_back = refusal("""
       update slot set state = 'delivered', scene_id = 2, taken_on = '2027-02-12' where line_id = 2
       """)
-    expect put_back.contains("line_holds_what_was_sent")
+    expect put_back.contains("line_holds_what_was_last_sent")
 
     replacement = Sent { line: 2, tile: "3,0", kind: "replacement", cents: 0, period: none }
     to_another = Sent { line: 3, tile: "3,0", cents: 100, period: none }
-    for (sent, rule) in [
-      (replacement, "line_holds_what_was_sent"),
-      (to_another, "delivery_is_of_a_sound_picture"),
-    ] {
-      expect refusal(delivery(Sent { ..copy sent, scene: 2 })).contains(rule)
+    for sent in [replacement, to_another] {
+      reason = refusal(delivery(Sent { ..copy sent, scene: 2 }))
+      expect reason.contains("delivery_is_of_a_sound_picture")
       expect refusal(delivery(sent)) == "accepted"
     }
 

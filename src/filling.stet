@@ -161,7 +161,7 @@ fn SlotRow.planner_state(self) -> planner.State? {
   match @state {
     :wanted => :wanted
     :reopened => :reopened
-    :canceled => none
+    :canceled | :credited => none
     :delivered => :delivered(@taken_on else panic("a constraint gives a delivered slot a date"))
   }
 }

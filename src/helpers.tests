@@ -86,6 +86,8 @@ pub fn relax(customer: TestClient, line: Int, body: Str) -> Reply {
   customer.post("/lines/{line}/relax", body)
 }
 
+pub fn close(customer: TestClient, line: Int) -> Reply { customer.post("/lines/{line}/close", "") }
+
 // Returns the date that many days after the scene's first, or before it.
 pub fn day(offset: Int) -> Text {
   first = time.parse("2027-03-01T00:00:00Z") else panic("that's a valid time")

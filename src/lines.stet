@@ -9,6 +9,7 @@ import server/http { MaybeStaff }
 import server/row_ids { Id }
 import server/verbs { Verbs }
 import ./access { Orders }
+import ./credits
 import ./grid { Tile }
 import ./terms { Relaxation, Terms }
 
@@ -17,18 +18,20 @@ pub fn add_routes(edit router: http.Router<Text>) {
   router.query("GET /lines/:id/tiles", list_tiles)
   router.change("POST /lines/:id/cancel", cancel)
   router.change("POST /lines/:id/relax", relax)
+  router.change("POST /lines/:id/close", close)
 }
 
-// A reopened slot has been paid for, and lost its picture to a complaint.
-pub type SlotState = wanted | delivered | reopened | canceled
+// A reopened slot has been paid for, and lost its picture to a complaint. On a closed line, it's
+// credited instead.
+pub type SlotState = wanted | delivered | reopened | canceled | credited
 SlotState is Json
 pub SlotState is Row
 
 // How many of a line's slots are in each state.
-pub data Counts { wanted: Int, delivered: Int, reopened: Int, canceled: Int }
+pub data Counts { wanted: Int, delivered: Int, reopened: Int, canceled: Int, credited: Int }
 Counts is Row
 
-pub type Status = open | expired | complete | canceled
+pub type Status = open | expired | complete | canceled | closed
 
 pub data Line {
   id: Int,
@@ -48,10 +51,12 @@ data LineRow is Row {
   terms: Terms,
   ordered_terms: json.AsText<Terms>?,  // none until it's first relaxed
   tile_cents: Int,
+  is_closed: Bool,
   tiles: Counts,
 }
 
 fn LineRow.status(self, today: Date) -> Status {
+  if @is_closed { return :closed }
   if @tiles.wanted == 0 and @tiles.reopened == 0 {
     return if @tiles.canceled > 0 { :canceled } else { :complete }
   }
@@ -78,7 +83,8 @@ fn counted_lines(user: MaybeStaff<Text>) -> sql.Rows<LineRow> {
       select count(*) filter (where slot.state = 'wanted') as wanted,
         count(*) filter (where slot.state = 'delivered') as delivered,
         count(*) filter (where slot.state = 'reopened') as reopened,
-        count(*) filter (where slot.state = 'canceled') as canceled
+        count(*) filter (where slot.state = 'canceled') as canceled,
+        count(*) filter (where slot.state = 'credited') as credited
       from {access.visible_slots(user)} slot where slot.line_id = line.id) counts
     """
 }
@@ -102,17 +108,32 @@ fn cancel(user: MaybeStaff<Text>, edit tx: Tx, id: Int) -> Line {
   show_line(user, edit tx, id)
 }
 
+// Ends the line for good, and credits the tiles that it was still owed.
+fn close(user: MaybeStaff<Text>, edit tx: Tx, id: Int) -> Line {
+  tx.execute(
+    "update {access.own_lines(user)} set is_closed = true where id = {id} and not is_closed"
+  )
+  credits.settle_as_customer(user, edit tx, id)
+  cancel(user, edit tx, id)
+}
+
+data Relaxable is Row { terms: Terms, is_closed: Bool }
+
 fn relax(user: MaybeStaff<Text>, edit tx: Tx, id: Int, asked: Relaxation) -> Line {
   lines = access.own_lines(user)
-  current = error.found(tx.one<Terms>("select * from {lines} where id = {id}"))
-  eased = current.relaxed(asked)
+  line = error.found(tx.one<Relaxable>("select * from {lines} where id = {id}"))
+  if line.is_closed {
+    fail error.conflict("That line is closed.", code: "line_closed")
+  }
+
+  eased = line.terms.relaxed(asked)
     else fail error.conflict("Each term must be the same or looser.", code: "not_looser")
-  if eased != current {
+  if eased != line.terms {
     tx.must_change("""
       update {lines}
       set first_day = {eased.first_day}, last_day = {eased.last_day}, max_cloud = {eased.max_cloud},
         min_sharpness = {eased.min_sharpness}, max_spread_days = {eased.max_spread_days},
-        ordered_terms = coalesce(ordered_terms, {json.AsText(current)})
+        ordered_terms = coalesce(ordered_terms, {json.AsText(line.terms)})
       where id = {id}
       """)
   }

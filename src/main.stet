@@ -12,6 +12,7 @@ import ./access { Role }
 import ./accounts
 import ./bills
 import ./complaints
+import ./credits
 import ./database
 import ./filling
 import ./gaps
@@ -37,6 +38,7 @@ fn add_routes(edit router: http.Router<Text>) {
   runs.add_routes(edit router)
   notes.add_routes(edit router)
   complaints.add_routes(edit router)
+  credits.add_routes(edit router)
   gaps.add_routes(edit router)
   bills.add_routes(edit router)
   router.health("/healthz", () => true)

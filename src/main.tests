@@ -6,7 +6,8 @@ import ./helpers { Wanted, admin, server_keys, sign_up, with_server }
 with scenarios
 with Keys, keys.KeyChecks = server_keys()
 
-// The customer gets tiles of their own, with deliveries, a gap and a complaint in each state.
+// The customer gets tiles of their own, with deliveries, a gap, a credit note and a complaint in
+// each state.
 fn set_up_customer(name: Str) -> Customer {
   (customer, operator) = (sign_up(name), sign_up("operator", "operator"))
   x = 10 * operator.get("/scenes").int_at("items.size")
@@ -17,7 +18,7 @@ fn set_up_customer(name: Str) -> Customer {
     "{name}'s farm",
     covered + [x + 4],
     Wanted { max_spread_days: 2, exclusive_days: 1 },
-    2,
+    3,
   )
   line = customer.post("/orders", body).int_at("lines.0.id")
   helpers.run()
@@ -29,6 +30,8 @@ fn set_up_customer(name: Str) -> Customer {
     _ = operator.post("/complaints/{id}/{verdict}", "")
   }
 
+  _ = helpers.close(customer, line + 2)
+  helpers.uphold(helpers.complain(customer, line + 2, scene, [x], "{name} saw fog"))
   _ = helpers.complain(customer, line, scene, [x + 2], "{name} saw smoke")
   _ = customer.get("/bills?first_day=2027-03-01&last_day=2027-03-31")
   Customer {
@@ -40,12 +43,20 @@ fn set_up_customer(name: Str) -> Customer {
   }
 }
 
+// The test below copies the set-up's requests, and has to tell a line's id from any other number.
+fn with_distinct_line_ids(scene: fn()) {
+  with_server(() => {
+    helpers.send_sql("alter sequence line_id_seq restart with 7001")
+    scene()
+  })
+}
+
 // This finds each route by itself, including any that are added later.
 test "each route keeps customers apart" {
   set_time_limit(15m)
 
   // The admin would end the customers' own tokens by this route, so accounts.tests covers it.
-  access_test.run(with_server, set_up_customer, [:untested("POST /accounts/:id/token")])
+  access_test.run(with_distinct_line_ids, set_up_customer, [:untested("POST /accounts/:id/token")])
 }
 
 test "no request breaks a rule or gets a 500" (seed: request_search.Seed) {
