@@ -115,3 +115,57 @@ test "a canceled line is credited once it's closed, even at a price of nothing" 
     expect refunds(ann) == [0, 0]
   })
 }
+
+test "when closes race a run, each tile is either replaced or credited once" {
+  delay = 10ms * each(0..=20)
+  with_server(() => {
+    ann = sign_up("ann")
+    line = order_line(ann, [1, 2, 3], Wanted { max_spread_days: 1 })
+    add_scene(day(-15), [1, 2])
+    helpers.run()
+    uphold(complain(ann, line, 1, [1]))
+    add_scene(day(-1), [1, 2, 3])
+    run_id = admin().post("/runs", "").int_at("id")
+    scenarios.wait(delay)
+    credited = tasks.map_index(3, _ => close(ann, line).int_at("tiles.credited"))
+    helpers.await_run(run_id)
+    if credited == [0, 0, 0] {
+      expect held(line) == "2 2 2" and charges(ann) == [200, 100] and refunds(ann).is_empty()
+    } else {
+      expect credited == [1, 1, 1]
+      expect held(line) == "- 1 -" and charges(ann) == [200] and refunds(ann) == [100]
+    }
+  })
+}
+
+test "when a close races a decision, the tile is credited once" {
+  (delay, late) = (2ms * each(0..=5), each(0, 1))
+  with_server(() => {
+    ann = sign_up("ann")
+    line = order_line(ann, [1])
+    add_scene(day(-1), [1])
+    helpers.run()
+    pending = complain(ann, line, 1, [1])
+    _ = tasks.map_index(2, i => {
+      if i == late { scenarios.wait(delay) }
+      if i == 0 { uphold(pending) } else { expect close(ann, line).status() == 200 }
+    })
+
+    expect refunds(ann) == [100] and ann.get("/lines/{line}").int_at("tiles.credited") == 1
+  })
+}
+
+test "a line is closed and credited together, and only once, whatever fails" {
+  set_time_limit(5m)
+  with_server(() => {
+    ann = sign_up("ann")
+    line = order_line(ann, [1, 2])
+    add_scene(day(-1), [1])
+    helpers.run()
+    uphold(complain(ann, line, 1, [1]))
+    simulate(() => { _ = close(ann, line) })
+    is_closed = ann.get("/lines/{line}").text_at("status") == "closed"
+    expect refunds(ann).sum() == if is_closed { 100 } else { 0 }
+    expect close(ann, line).status() == 200 and refunds(ann) == [100]
+  })
+}

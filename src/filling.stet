@@ -84,6 +84,10 @@ fn survey(edit tx: Tx, line_id: Int, scene_ids: Set<Int>) -> Situation? {
 // the line was waiting for then.
 fn confirm(edit tx: Tx, run_id: Int, line_id: Int, proposal: [Delivery], owed: Owed?) {
   all = access.for_run()
+
+  // A line that has been closed since needs nothing, so that mustn't count as a failed try.
+  if row.required(tx.one<Bool>("select is_closed from {all.lines} where id = {line_id}")) { return }
+
   var stock = Stock {}
   for found in tx.all<TilePicture>("""
     select * from {all.pictures} where (scene_id, tile) in (
