@@ -23,7 +23,7 @@ test "a bill has the customer's own notes from its period" {
     expect bills(ann, "2027-03-01", "2027-03-01").int_at("items.0.cents") == 200
     expect bills(ann, "2027-03-02", "2027-03-02").int_at("items.0.cents") == 100
     expect bills(ann, "0001-01-01", "9999-12-31").json_at("items")
-      == `[{"customer_id":2,"notes":2,"cents":300}]`
+      == `[{"customer_id":2,"notes":2,"cents":300,"credit_cents":0,"due_cents":300}]`
     expect bills(admin(), "2027-03-01", "2027-03-31").int_at("items.1.cents") == 100
     expect bills(ann, "2027-03-02", "2027-03-01").status() == 400
   })

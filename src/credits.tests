@@ -15,6 +15,12 @@ fn refunds(client: TestClient, query: Str = "") -> List<Int> {
   List.filled_by(page.int_at("items.size"), i => page.int_at("items.{i}.cents"))
 }
 
+// Returns the notes, cents, credit cents and due cents of one day's first bill.
+fn bill(client: TestClient, on: Str) -> List<Int> {
+  page = client.get("/bills?first_day={on}&last_day={on}")
+  ["notes", "cents", "credit_cents", "due_cents"].map(name => page.int_at("items.0.{name}"))
+}
+
 test "a closed line is credited for the tiles that it has lost, and for those that it loses later" {
   with_server(() => {
     (ann, bo, operator) = (sign_up("ann"), sign_up("bo"), sign_up("olga", "operator"))
@@ -40,6 +46,7 @@ test "a closed line is credited for the tiles that it has lost, and for those th
     }
 
     expect charges(ann) == [300] and refunds(ann) == [200]
+    expect bill(ann, day(0)) == [1, 300, 200, 100]
     for body in [`{}`, `{"max_cloud":30}`, `{"max_cloud":10}`] {
       refused = helpers.relax(ann, line, body)
       expect refused.status() == 409 and refused.text_at("code") == "line_closed"
@@ -50,6 +57,7 @@ test "a closed line is credited for the tiles that it has lost, and for those th
     expect ann.get("/credits").json_at("items.1.tiles") == `["3,0"]`
     helpers.run()
     expect charges(ann) == [300] and refunds(ann) == [200, 100]
+    expect bill(ann, day(0)) == [1, 300, 300, 0]
     for query in ["", "?line_id={line}"] {
       expect refunds(operator, query) == [200, 100] and refunds(bo, query).is_empty()
     }
@@ -71,11 +79,11 @@ test "a closed line isn't credited for a tile that was retaken before the decisi
     _ = close(ann, line)
     uphold(pending)
     expect ann.get("/lines/{line}").text_at("status") == "closed" and held(line) == "2 2"
-    expect refunds(ann).is_empty()
+    expect refunds(ann).is_empty() and bill(ann, day(0)) == [2, 200, 0, 200]
   })
 }
 
-test "a credit ends no exclusive period" {
+test "a credit changes no earlier day's bill, and ends no exclusive period" {
   with_server(() => {
     ann = sign_up("ann")
     line = order_line(ann, [1], Wanted { ..past_dates(), exclusive_days: 30 })
@@ -87,6 +95,9 @@ test "a credit ends no exclusive period" {
     uphold(complain(ann, line, 1, [1]))
     _ = close(ann, line)
     expect charges(ann) == [400] and refunds(ann) == [400]
+    for client in [ann, admin()] {
+      expect bill(client, day(0)) == [1, 400, 0, 400] and bill(client, day(1)) == [0, 0, 400, -400]
+    }
 
     helpers.pass_days(28)
     helpers.run()
