@@ -346,29 +346,59 @@ pub Migrations is db.Schema {
         """,
     ).block_rollback(),
 
-    // It's the rule that it replaces, but an upheld complaint may also leave a tile credited.
+    // The first two parts are `line_holds_what_was_sent`, but an upheld complaint may also leave a
+    // tile credited. Third, the credit notes list each credited tile once, and no other. Last, a
+    // closed line waits for nothing, and has paid for just what it holds.
+    // They share one read of `slot`, since each mention of it in a rule slows every order and run.
     db_rules.always(
-      "line_holds_what_was_last_sent",
+      "line_is_accounted_for",
       "line",
       """
-        not exists (
-          select slot.tile, slot.state in ('reopened', 'credited'), last.scene_id
-          from slot left join lateral (
-            select scene_id from delivery
-            where delivery.line_id = line.id and delivery.tile = slot.tile
-            order by note_id desc limit 1) last on true
-          where slot.line_id = line.id
-            and (slot.state in ('reopened', 'credited') or slot.scene_id is distinct from last.scene_id)
-          except
-          select unnest(tiles), true, scene_id from complaint
-          where complaint.line_id = line.id and status = 'upheld')
-        and not exists (
-          select tile, scene_id from slot where slot.line_id = line.id
-          intersect
-          select unnest(tiles), scene_id from complaint
-          where complaint.line_id = line.id and status = 'upheld')
+        (with own as (
+          select tile, state, scene_id, is_open, state in ('reopened', 'credited') as is_lost
+          from slot where slot.line_id = line.id)
+        select
+          not exists (
+            select own.tile, own.is_lost, last.scene_id
+            from own left join lateral (
+              select scene_id from delivery
+              where delivery.line_id = line.id and delivery.tile = own.tile
+              order by note_id desc limit 1) last on true
+            where own.is_lost or own.scene_id is distinct from last.scene_id
+            except
+            select unnest(tiles), true, scene_id from complaint
+            where complaint.line_id = line.id and status = 'upheld')
+          and not exists (
+            select own.tile, own.scene_id from own
+            intersect
+            select unnest(tiles), scene_id from complaint
+            where complaint.line_id = line.id and status = 'upheld')
+          and array(select own.tile from own where own.state = 'credited' order by 1)
+            = array(select unnest(tiles) from credit where line_id = line.id order by 1)
+          and (not line.is_closed or (
+            not exists (select 1 from own where own.is_open)
+            and line.tile_cents * (select count(*) from own where own.state = 'delivered')
+              = (select coalesce(sum(cents), 0) from note where line_id = line.id)
+                - (select coalesce(sum(cents), 0) from credit where line_id = line.id))))
         """,
     ),
     db_rules.drop("line_holds_what_was_sent"),
+    db_rules.on_update("closed_line_stays_closed", "line", "new.is_closed or not old.is_closed"),
+    db_rules.on_insert(
+      "closed_line_is_sent_nothing",
+      "note",
+      "not (select is_closed from line where id = new.line_id)",
+    ),
+    db_rules.on_insert(
+      "credit_is_at_a_closed_lines_price",
+      "credit",
+      """
+        new.cents =
+          cardinality(new.tiles) * (select tile_cents from line where id = new.line_id and is_closed)
+        """,
+    ),
+    db_rules.on_insert("credit_is_issued_now", "credit", "new.issued_at = now()"),
+    db_rules.on_update("credit_is_final", "credit", "false"),
+    db_rules.on_delete("credit_is_kept", "credit", "false"),
   ]
 }

@@ -165,13 +165,11 @@ test "the database refuses a line that doesn't hold what it was last sent" {
       "update slot set state = 'delivered', scene_id = 3, taken_on = '2027-02-11' where tile = '4,0'",
       "update slot set scene_id = 3, taken_on = '2027-02-11' where tile = '1,0'",
     ]
-    for statement in wrong {
-      expect refusal(statement).contains("line_holds_what_was_last_sent")
-    }
+    for statement in wrong { expect refusal(statement).contains("line_is_accounted_for") }
 
     expect refusal(delivery(retake)) == "accepted"
     back = refusal("update slot set scene_id = 1, taken_on = '2027-02-10' where tile = '1,0'")
-    expect back.contains("line_holds_what_was_last_sent")
+    expect back.contains("line_is_accounted_for")
   })
 }
 
@@ -203,7 +201,7 @@ test "the database refuses to take a tile away unless a complaint about it is up
 
     send_sql(complaint(1, 1, "1,0"))
     for state in ["reopened", "wanted", "canceled", "credited"] {
-      expect refusal(take_away("1,0", state)).contains("line_holds_what_was_last_sent")
+      expect refusal(take_away("1,0", state)).contains("line_is_accounted_for")
     }
 
     // A reopened tile has been paid for, and one that was never delivered hasn't.
@@ -213,7 +211,7 @@ test "the database refuses to take a tile away unless a complaint about it is up
       ("4,0", "reopened"),
       ("4,0", "credited"),
     ] {
-      expect refusal(take_away(tile, state)).contains("line_holds_what_was_last_sent")
+      expect refusal(take_away(tile, state)).contains("line_is_accounted_for")
     }
   })
 }
@@ -235,7 +233,7 @@ test "the database refuses a delivery for a canceled tile" {
     add_scene("2027-02-11", [4])
     send_sql(take_away("4,0", "canceled"))
     expect refusal(delivery(Sent {})).contains("canceled_tile_stays_canceled")
-    expect refusal(delivery(Sent { fills_slot: false })).contains("line_holds_what_was_last_sent")
+    expect refusal(delivery(Sent { fills_slot: false })).contains("line_is_accounted_for")
     expect refusal(take_away("4,0", "wanted")).contains("canceled_tile_stays_canceled")
   })
 }
@@ -288,7 +286,7 @@ test "the database refuses to send a picture again once a complaint about it is 
     put_back = refusal("""
       update slot set state = 'delivered', scene_id = 2, taken_on = '2027-02-12' where line_id = 2
       """)
-    expect put_back.contains("line_holds_what_was_last_sent")
+    expect put_back.contains("line_is_accounted_for")
 
     replacement = Sent { line: 2, tile: "3,0", kind: "replacement", cents: 0, period: none }
     to_another = Sent { line: 3, tile: "3,0", cents: 100, period: none }
@@ -324,5 +322,72 @@ test "the database refuses to change the terms that a relaxed line was ordered w
     for change in changes {
       expect refusal("update line set ordered_terms = {change}").contains("ordered_terms_are_final")
     }
+  })
+}
+
+// As it stands, it's right for line 1, once its tile 1 is reopened.
+data Settled {
+  is_closed: Bool = true,
+  lost_state: Text = "credited",
+  wanted_state: Text = "canceled",
+  tile: Text = "1,0",
+  cents: List<Int> = [150],  // with a credit note for each
+  age: Duration = 0s,
+}
+
+fn settlement(settled: Settled) -> Sql {
+  """
+    with closed as (update line set is_closed = {settled.is_closed} where id = 1),
+    lost as ({take_away("1,0", settled.lost_state)}),
+    wanted as ({take_away("4,0", settled.wanted_state)})
+    insert into credit (customer_id, line_id, issued_at, tiles, cents)
+    select 2, 1, now() - {settled.age}, array[{settled.tile}], unnest({settled.cents}::int8[])
+    """
+}
+
+fn with_reopened_tile(scene: fn()) {
+  with_deliveries(() => {
+    send_sql(complaint(1, 1, "1,0"))
+    expect admin().post("/complaints/1/uphold", "").status() == 200
+    scene()
+  })
+}
+
+test "the database refuses to close a line unless it's credited for just what it has lost" {
+  with_reopened_tile(() => {
+    for wrong in [
+      Settled { cents: [] },
+      Settled { cents: [149] },
+      Settled { cents: [151] },
+      Settled { cents: [150, 150] },
+      Settled { tile: "2,0" },
+      Settled { lost_state: "reopened", cents: [] },
+      Settled { wanted_state: "wanted" },
+      Settled { is_closed: false, cents: [] },
+    ] {
+      expect refusal(settlement(wrong)).contains("line_is_accounted_for")
+    }
+
+    left_open = refusal(settlement(Settled { is_closed: false }))
+    expect left_open.contains("credit_is_at_a_closed_lines_price")
+    expect refusal(settlement(Settled { age: 1s })).contains("credit_is_issued_now")
+    expect refusal(settlement(Settled {})) == "accepted"
+  })
+}
+
+test "the database refuses to reopen a closed line, send it a retake or change its credit note" {
+  with_reopened_tile(() => {
+    send_sql(settlement(Settled {}))
+    add_scene("2027-02-11", [2])
+    retake = delivery(Sent { tile: "2,0", kind: "retake", cents: 0 })
+    expect refusal(retake).contains("closed_line_is_sent_nothing")
+    expect refusal("update line set is_closed = false").contains("closed_line_stays_closed")
+    expect refusal("update credit set issued_at = '2027-01-01'").contains("credit_is_final")
+    reissued = refusal("""
+      with deleted as (delete from credit returning *)
+      insert into credit (customer_id, line_id, tiles, cents)
+      select customer_id, line_id, tiles, cents from deleted
+      """)
+    expect reissued.contains("credit_is_kept")
   })
 }
