@@ -5,7 +5,9 @@ import random { Rng }
 import time { Date }
 import server/scenarios { Reply, TestClient }
 import ./helpers { admin, server_keys, sign_up, with_server }
-import ./ledger { Bill, Complaint, Gap, Ledger, Line, Note, Quality, Scene, Slot, Terms, after }
+import ./ledger {
+  Bill, Complaint, Credit, Gap, Ledger, Line, Note, Quality, Relaxation, Scene, Slot, Terms, after,
+}
 
 with scenarios
 with Keys, keys.KeyChecks = server_keys()
@@ -65,6 +67,7 @@ fn World.order(edit self) {
       id: reply.int_at("lines.{i}.id"),
       customer_id,
       terms: line.terms,
+      ordered_terms: line.terms,
       price: @tile_cents + @exclusive_day_cents * line.terms.exclusive_days,
       slots: line.tiles.map(tile => Slot { tile }),
     })
@@ -191,6 +194,50 @@ fn World.cancel(edit self) {
   if caller == owner { @ledger.lines[index].cancel() }
 }
 
+fn World.close(edit self) {
+  if @ledger.lines.is_empty() { return }
+
+  // Often one that has had a complaint.
+  any_index = @rng.below(@ledger.lines.size)
+  disputed = @ledger.lines.find_where(line => @ledger.complaints.last()?.line_id == line.id)
+  index = @pick([any_index, disputed else any_index])
+  (id, owner) = (@ledger.lines[index].id, @ledger.lines[index].customer_id)
+  caller = @pick([owner, owner, first_customer_id])
+  expect helpers.close(@customer(caller), id).status() == if caller == owner { 200 } else { 404 }
+  if caller == owner { @ledger.close(index) }
+}
+
+// How much looser to make a term, if it's given at all. Now and then it's tighter.
+fn World.draw_slack(edit self) -> Int? {
+  if @rng.chance(0.4) { return none }
+  if @rng.chance(0.1) { -1 } else { @pick([0, 1, 1, 3, 10]) }
+}
+
+fn World.relax(edit self) {
+  if @ledger.lines.is_empty() { return }
+
+  index = @rng.below(@ledger.lines.size)
+  line = copy @ledger.lines[index]
+  terms = line.terms
+  asked = Relaxation {
+    first_day: @draw_slack().map(slack => after(terms.first_day, -slack)),
+    last_day: @draw_slack().map(slack => after(terms.last_day, slack)),
+    max_cloud: @draw_slack().map(slack => min(terms.max_cloud + slack, 100)),
+    min_sharpness: @draw_slack().map(slack => max(terms.min_sharpness - slack, 0)),
+    max_spread_days: match terms.max_spread_days {
+      some(days) => @draw_slack().map(slack => max(days + slack, 0))
+      none => if @rng.chance(0.1) { some(3_650) } else { none }
+    },
+  }
+
+  reply = helpers.relax(@customer(line.customer_id), line.id, json.encode(asked))
+  if @ledger.lines[index].relax(asked) is some(code) {
+    expect reply.status() == 409 and reply.text_at("code") == code
+  } else {
+    expect reply.status() == 200
+  }
+}
+
 table Step      | weight: F64 {
   order         | 3.0
   add_scene     | 6.0
@@ -200,6 +247,8 @@ table Step      | weight: F64 {
   complain      | 3.0
   decide        | 2.5
   cancel        | 1.0
+  relax         | 2.0
+  close         | 1.0
 }
 
 fn World.take_step(edit self) {
@@ -212,12 +261,18 @@ fn World.take_step(edit self) {
     :complain => @complain()
     :decide => @decide()
     :cancel => @cancel()
+    :relax => @relax()
+    :close => @close()
   }
 }
 
 // ## What the server shows
 
 data SlotView is Json { tile: Text, state: Text, scene_id: Int?, taken_on: Date? }
+
+data Amount is Json { cents: Int }
+
+fn total(path: Str) -> Int { items<Amount>(admin().get(path)).sum(one => one.cents) }
 
 fn World.compare_line(self, line: Line) {
   shown = items<SlotView>(@customer(line.customer_id).get("/lines/{line.id}/tiles"))
@@ -235,8 +290,16 @@ fn World.compare_line(self, line: Line) {
 
   summary = @customer(line.customer_id).get("/lines/{line.id}")
   expect summary.text_at("status") == line.status(@ledger.today)
-  for state in ["wanted", "delivered", "reopened", "canceled"] {
+  expect json.decode<Terms>(summary.json_at("terms")) == line.terms
+  expect json.decode<Terms>(summary.json_at("ordered_terms")) == line.ordered_terms
+  for state in ["wanted", "delivered", "reopened", "canceled", "credited"] {
     expect summary.int_at("tiles.{state}") == line.slots.count(slot => slot.state() == state)
+  }
+
+  // This goes by the server's replies alone.
+  if summary.text_at("status") == "closed" {
+    expect total("/notes?line_id={line.id}") - total("/credits?line_id={line.id}")
+      == summary.int_at("tile_cents") * summary.int_at("tiles.delivered")
   }
 }
 
@@ -287,6 +350,8 @@ fn play(seed: u64, steps: Int) -> Ledger {
     before = copy world.ledger.lines
     world.take_step()
     world.compare_bills()
+    expect items<Credit>(admin().get("/credits"))
+      == world.ledger.credits.map(((_, one)) => copy one)
     expect items<Gap>(admin().get("/gaps?limit=50")) == world.ledger.gaps()
     for i, line in world.ledger.lines {
       if before.get(i) != line { world.compare_line(line) }
@@ -300,7 +365,7 @@ fn play(seed: u64, steps: Int) -> Ledger {
 
 test "the server agrees with the ledger over a whole history" (seed: u64) {
   set_time_limit(5m)
-  with_server(() => { _ = play(seed, 60) })
+  with_server(() => { _ = play(seed, 70) })
 }
 
 test "a run that overlaps new scenes and orders acts as if it took no time" (seed: u64) {
@@ -323,18 +388,30 @@ test "a run that overlaps new scenes and orders acts as if it took no time" (see
 test "a history reaches the hard cases" {
   set_time_limit(5m)
   with_server(() => {
-    ledger = play(6, 60)
+    ledger = play(30, 70)
     for kind in ["first", "replacement", "retake"] {
       expect ledger.notes.any(note => note.deliveries.any(sent => sent.kind == kind))
     }
 
-    expect ledger.lines.any(line => line.slots.any(slot => slot.is_canceled))
+    expect ledger.lines.any(line => not line.is_closed and line.slots.any(slot => slot.is_canceled))
     expect ledger.gaps().any(gap => not gap.retake.is_empty())
     expect ledger.notes.any(ours => {
       ours.note.exclusive_until is not none and ledger.notes.any(theirs => {
         theirs.note.customer_id != ours.note.customer_id
           and theirs.deliveries.any(sent => ours.has_scene(sent.picture.scene_id))
       })
+    })
+  })
+}
+
+test "a history reaches a credit after closing, and a picture that only relaxed terms allow" {
+  set_time_limit(5m)
+  with_server(() => {
+    ledger = play(13, 70)
+    expect ledger.lines.any(line => ledger.credits.count(((_, one)) => one.line_id == line.id) > 1)
+    expect ledger.notes.any(note => {
+      ordered = ledger.line(note.note.line_id).ordered_terms
+      note.deliveries.any(sent => sent.picture.cloud > ordered.max_cloud)
     })
   })
 }

@@ -25,9 +25,28 @@ pub data Slot {
   held: Picture? = none,
   is_paid: Bool = false,
   is_canceled: Bool = false,
+  is_credited: Bool = false,
 }
 
-pub data Line { id: Int, customer_id: Int, terms: Terms, price: Int, slots: List<Slot> }
+pub data Line {
+  id: Int,
+  customer_id: Int,
+  terms: Terms,
+  ordered_terms: Terms,
+  price: Int,
+  slots: List<Slot>,
+  is_closed: Bool = false,
+}
+
+pub data Relaxation {
+  first_day: Date?,
+  last_day: Date?,
+  max_cloud: Int?,
+  min_sharpness: Int?,
+  max_spread_days: Int?,
+}
+
+pub Relaxation is Json
 
 pub data Complaint {
   id: Int,
@@ -54,7 +73,10 @@ pub data Heading {
 pub data Note { note: Heading, deliveries: List<Delivery> }
 pub Note is Json
 
-pub data Bill { customer_id: Int, notes: Int, cents: Int }
+pub data Credit { customer_id: Int, line_id: Int, tiles: List<Text>, cents: Int }
+pub Credit is Json
+
+pub data Bill { customer_id: Int, notes: Int, cents: Int, credit_cents: Int, due_cents: Int }
 pub Bill is Json
 
 pub data Gap {
@@ -74,21 +96,24 @@ pub data Ledger {
   lines: List<Line> = [],
   notes: List<Note> = [],
   complaints: List<Complaint> = [],
+  credits: List<(Date, Credit)> = [],
 }
 
 pub fn after(day: Date, days: Int) -> Date { day.plus_days(days) else panic("it's about 2027") }
 
 pub fn Slot.state(self) -> Text {
   if @is_canceled { return "canceled" }
+  if @is_credited { return "credited" }
   if @held is not none { return "delivered" }
   if @is_paid { "reopened" } else { "wanted" }
 }
 
 fn Line.missing(self) -> List<Text> {
-  @slots.filter(slot => slot.held is none and not slot.is_canceled).map(slot => copy slot.tile)
+  @slots.filter(slot => slot.state() is "wanted" | "reopened").map(slot => copy slot.tile)
 }
 
 pub fn Line.status(self, today: Date) -> Text {
+  if @is_closed { return "closed" }
   if not @missing().is_empty() {
     return if today > @terms.last_day { "expired" } else { "open" }
   }
@@ -98,6 +123,58 @@ pub fn Line.status(self, today: Date) -> Text {
 
 pub fn Line.cancel(edit self) {
   for edit slot in @slots { slot.is_canceled = not slot.is_paid }
+}
+
+// Returns the code with which the service has to refuse it, if any.
+pub fn Line.relax(edit self, asked: Relaxation) -> Text? {
+  if @is_closed { return "line_closed" }
+
+  var terms = copy @terms
+  if asked.first_day is some(day) {
+    if day > terms.first_day { return "not_looser" }
+    terms.first_day = day
+  }
+
+  if asked.last_day is some(day) {
+    if day < terms.last_day { return "not_looser" }
+    terms.last_day = day
+  }
+
+  if asked.max_cloud is some(cloud) {
+    if cloud < terms.max_cloud { return "not_looser" }
+    terms.max_cloud = cloud
+  }
+
+  if asked.min_sharpness is some(sharpness) {
+    if sharpness > terms.min_sharpness { return "not_looser" }
+    terms.min_sharpness = sharpness
+  }
+
+  if asked.max_spread_days is some(days) {
+    if days < (terms.max_spread_days else return "not_looser") { return "not_looser" }
+    terms.max_spread_days = days
+  }
+
+  @terms = terms
+  none
+}
+
+pub fn Ledger.close(edit self, line_index: Int) {
+  @lines[line_index].is_closed = true
+  @lines[line_index].cancel()
+  @credit(line_index, @lines[line_index].missing())
+}
+
+fn Ledger.credit(edit self, line_index: Int, take tiles: List<Text>) {
+  if tiles.is_empty() { return }
+
+  for edit slot in @lines[line_index].slots {
+    if tiles.has(slot.tile) { slot.is_credited = true }
+  }
+
+  line = @lines[line_index]
+  cents = line.price * tiles.size
+  @credits.push((@today, Credit { customer_id: line.customer_id, line_id: line.id, tiles, cents }))
 }
 
 pub fn Note.has_scene(self, scene_id: Int) -> Bool {
@@ -152,7 +229,7 @@ fn Ledger.best_outcome(self, line: Line) -> (Int, Int, Int) {
   for start in line.terms.first_day.through(line.terms.last_day) {
     end = line.terms.max_spread_days.map(days => after(start, days)) else line.terms.last_day
     var covered = 0, replaced = 0, kept = 0, lost = 0
-    for slot in line.slots.filter(one => not one.is_canceled) {
+    for slot in line.slots.filter(one => not one.is_canceled and not one.is_credited) {
       if slot.held is some(held) and start <= held.taken_on <= end {
         covered += 1
         kept += 1
@@ -195,6 +272,7 @@ pub fn Ledger.judge_run(edit self, notes: [Note]) {
 
 fn Ledger.judge_note(edit self, line_index: Int, note: Note) {
   line = copy @lines[line_index]
+  expect not line.is_closed
   (heading, days) = (note.note, line.terms.exclusive_days)
   expect heading.customer_id == line.customer_id and time.date(heading.issued_at) == @today
   expect heading.exclusive_until
@@ -217,14 +295,20 @@ fn Ledger.judge_note(edit self, line_index: Int, note: Note) {
 
 pub fn Ledger.bills(self, first_day: Date, last_day: Date) -> List<Bill> {
   issued = @notes.filter(one => first_day <= time.date(one.note.issued_at) <= last_day)
-  issued
-    .group_by(one => one.note.customer_id)
-    .map((customer_id, notes) => Bill {
-      customer_id,
-      notes: notes.size,
-      cents: notes.sum(one => one.note.cents),
-    })
-    .sorted_by(bill => bill.customer_id)
+  var bills = List<Bill>()
+  for customer_id in Set.of(@lines.map(line => line.customer_id)).keys().sorted() {
+    notes = issued.filter(one => one.note.customer_id == customer_id)
+    credits = @credits.filter(
+      ((day, one)) => first_day <= day <= last_day and one.customer_id == customer_id
+    )
+    if notes.is_empty() and credits.is_empty() { continue }
+    cents = notes.sum(one => one.note.cents)
+    credit_cents = credits.sum(((_, one)) => one.cents)
+    due_cents = cents - credit_cents
+    bills.push(Bill { customer_id, notes: notes.size, cents, credit_cents, due_cents })
+  }
+
+  bills
 }
 
 // Returns the code with which the service has to refuse the complaint, if any.
@@ -250,13 +334,17 @@ pub fn Ledger.decide(edit self, index: Int, is_upheld: Bool) {
   if not is_upheld { return }
 
   complaint = copy @complaints[index]
-  for edit line in @lines {
-    if line.id != complaint.line_id { continue }
-    for edit slot in line.slots {
+  for i in 0..@lines.size {
+    if @lines[i].id != complaint.line_id { continue }
+    var lost = List<Text>()
+    for edit slot in @lines[i].slots {
       if complaint.tiles.has(slot.tile) and slot.held?.scene_id == complaint.scene_id {
         slot.held = none
+        lost.push(slot.tile)
       }
     }
+
+    if @lines[i].is_closed { @credit(i, lost) }
   }
 }
 
