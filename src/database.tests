@@ -1,6 +1,8 @@
 import keys
 import sql
 import server/scenarios
+import server/test_db
+import ./main as server
 import ./helpers {
   Wanted, add_scene, admin, order_line, send_sql, server_keys, sign_up, with_server,
 }
@@ -389,5 +391,34 @@ test "the database refuses to reopen a closed line, send it a retake or change i
       select customer_id, line_id, tiles, cents from deleted
       """)
     expect reissued.contains("credit_is_kept")
+  })
+}
+
+// The admin's line 1 holds tile 1, and still wants tile 2.
+const older_rows: Sql = """
+  with scenes as (insert into scene values (1, 'S1', '2027-02-10')),
+  pictures as (insert into picture values (1, '1,0', '2027-02-10', 0, 90)),
+  orders as (insert into customer_order values (1, 1, 'farm', now())),
+  lines as (insert into line values (1, 1, 1, 100, '2027-02-01', '2027-02-20', 20, 50)),
+  held as (insert into slot values (1, '1,0', 'delivered', 1, '2027-02-10')),
+  wanted as (insert into slot values (1, '2,0')),
+  runs as (insert into run values (1, now(), now())),
+  notes as (insert into note values (1, 1, 1, 1, now(), 100)),
+  sales as (insert into sale values (1, 1))
+  insert into delivery values (1, 1, '1,0', 1, '2027-02-10', 0, 90, 'first', 100)
+  """
+
+test "a line that was stored before there were credit notes can be relaxed and closed" {
+  older_steps = Migrations.steps[..34]  // up to add_ordered_terms
+  test_db.run(server.main, older_steps, inserts: [older_rows], () => {
+    stored = admin().get("/lines/1")
+    expect stored.json_at("ordered_terms") == stored.json_at("terms")
+    relaxed = helpers.relax(admin(), 1, `{"last_day":"2027-03-31"}`)
+    expect relaxed.text_at("status") == "open"
+    expect relaxed.json_at("ordered_terms") == stored.json_at("terms")
+
+    helpers.uphold(helpers.complain(admin(), 1, 1, [1]))
+    expect helpers.close(admin(), 1).text_at("status") == "closed"
+    expect admin().get("/credits").int_at("items.0.cents") == 100
   })
 }

@@ -41,7 +41,7 @@ def exercise():
     line = order["lines"][0]["id"]
     complaint = {"line_id": line, "scene_id": clear, "tiles": area, "reason": "\U0001F32B" * 2000}
     timed("POST", f"/complaints/{timed('POST', '/complaints', complaint, ann)['id']}/uphold")
-    call("POST", "/scenes", scene("clear again", day(0), [0]))
+    clear_again = call("POST", "/scenes", scene("clear again", day(0), [0]))["id"]
     run()
 
     for path in ["/orders/1", f"/lines/{line}/tiles", "/complaints", f"/scenes/{clear}/pictures"]:
@@ -49,6 +49,13 @@ def exercise():
     assert timed("GET", "/gaps")["items"] == []
     bill = timed("GET", f"/bills?first_day={day(0)}&last_day={day(1)}", None, ann)["items"][0]
     assert bill["cents"] == 21 * 2500 * 3651 * 100_000_000
+
+    timed("POST", f"/lines/{line}/close", None, ann)
+    complaint["scene_id"] = clear_again
+    timed("POST", f"/complaints/{call('POST', '/complaints', complaint, ann)['id']}/uphold")
+    assert timed("GET", "/credits")["items"][0]["cents"] == 2500 * 3651 * 100_000_000
+    bill = call("GET", f"/bills?first_day={day(0)}&last_day={day(1)}", None, ann)["items"][0]
+    assert bill["due_cents"] == 20 * 2500 * 3651 * 100_000_000
 
 
 random.seed(1)
