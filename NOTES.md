@@ -30,7 +30,8 @@ None.
   tiles is reopened before the plan is saved, it's planned again, which uses one of its tries.
 - A run plans a line by the terms that it has when its turn comes. If it's relaxed before the plan is
   saved, the plan stands, unless the line has a spread and either waits for a replacement (7) or would
-  now use those pictures differently. Then it's planned again, which uses one of its tries.
+  now use those pictures differently. Then it's planned again, which uses one of its tries. So
+  relaxing such a line all through its turn can delay the run, and put the line in `failed_lines`.
 - A line with a spread gets what's usable at once. If it later moves to other dates, the tiles left
   outside them are retaken for free.
 - A line that fails five tries in a run is listed in `failed_lines`, and waits for the next. A try

@@ -2,7 +2,7 @@
 
 An HTTP service on Postgres. Customers order areas of grid tiles, operators register each night's
 scenes, and a run fills what it can from the scenes that cover the most. It bills only new usable
-ground, replaces tiles after upheld complaints, and lists what needs another pass.
+ground, replaces or credits tiles after upheld complaints, and lists what needs another pass.
 [NOTES.md](NOTES.md) has the rules, and what was decided where [SPEC.md](SPEC.md) is silent.
 
 ## Running it
@@ -29,6 +29,31 @@ Any number of copies can share a database. Once it says that it's listening:
     api $ANN GET /notes/1         # 4,7 was delivered, for 100 cents
     api $ADMIN_TOKEN GET /gaps    # 5,7 needs another pass
 
+### When a line falls short
+
+Its customer can ease its terms, and the next run fills it by those, at the same price:
+
+    api $ANN POST /lines/1/relax '{"max_cloud": 90}'
+    api $ADMIN_TOKEN POST /runs; sleep 2
+    api $ANN GET /lines/1         # complete, and ordered_terms still has max_cloud 20
+
+Or they can close it for good, and be credited for each tile that they paid for and no longer hold:
+
+    api $ANN POST /complaints '{"line_id": 1, "scene_id": 1, "tiles": ["4,7"], "reason": "Haze"}'
+    api $ADMIN_TOKEN POST /complaints/1/uphold
+    api $ANN POST /lines/1/close
+    api $ANN GET /credits         # 100 cents back for 4,7
+
+Relaxing takes any of `first_day`, `last_day`, `max_cloud`, `min_sharpness` and `max_spread_days`.
+One that's left out or null stays. If any is tighter, as a spread is on a line with none, the whole
+request gets 409 `not_looser`. A closed line gets 409 `line_closed`.
+
+Closing makes wanted tiles `canceled` and reopened ones `credited`. The customer can still complain
+about the tiles that they hold, and is credited at once if that's upheld.
+
+A build from before credit notes can't read a credited tile, so stop any such copies before you
+upgrade. They won't start on the database afterward.
+
 ## The API
 
 A tile is `"x,y"`. Cloud is a percentage, and sharpness is a score from 0 to 100, where higher is
@@ -50,8 +75,11 @@ pictures, and `exclusive_days`. Limits are inclusive, and days are in UTC.
 | `POST /orders` | Customer | Places an order |
 | `GET /orders`, `/orders/:id`, `/lines/:id`, `/lines/:id/tiles` | Customer | Progress |
 | `POST /lines/:id/cancel` | Customer | Gives up the tiles that were never delivered |
+| `POST /lines/:id/relax` | Customer | Eases a line's terms |
+| `POST /lines/:id/close` | Customer | Ends a line, and credits the tiles that it has lost |
 | `GET /notes?line_id=&run_id=`, `/notes/:id` | Customer | Delivery notes |
-| `GET /bills?first_day=&last_day=` | Customer | The total of a period's notes |
+| `GET /credits?line_id=` | Customer | Credit notes, oldest first |
+| `GET /bills?first_day=&last_day=` | Customer | A period's delivery notes (`notes`, `cents`), its credit notes (`credit_cents`) and the difference (`due_cents`), which may be negative |
 | `POST /complaints` | Customer | Takes `line_id`, `scene_id`, `tiles` and `reason` |
 | `GET /complaints?status=` | Customer | Those that are `pending`, `upheld` or `dismissed` |
 
@@ -61,8 +89,8 @@ send an `idempotency-key` header.
 
 A customer may have at most 250,000 tiles in state `wanted`, over all of their lines, including
 expired ones. A tile on two lines counts twice. An order that would pass that is refused whole, with
-409 `too_many_wanted_tiles`. Delivered, reopened and canceled tiles don't count, so a delivery or a
-cancel makes room at once.
+409 `too_many_wanted_tiles`. Tiles in any other state don't count, so a delivery,
+a cancel or a close makes room at once.
 
 ## What's proved, checked and tested
 
@@ -83,6 +111,11 @@ Of the function that decides what one run sends to one line (`plan`, in src/plan
 - On a line with a spread, no other dates would fill more tiles without losing one, or fill as many
   with more replacements (7), or as many of both with fewer retakes. Nor would any that fill as many
   bill fewer. A line that's within its spread only gets retakes if it gains a tile too.
+
+Of the function that works out a relaxed line's terms (`Terms.relaxed`, in src/terms.stet):
+- It refuses just when one of the values is tighter than the line's.
+- The new terms allow every picture and every spread that the old ones did, and have the same
+  exclusive days (10). That they take the values that were asked for is only tested.
 
 Apart from that, an exclusive line's period comes to exactly its days, for any delivery before the
 year 10,000, and an ordinary line has none (src/terms.stet). And the query that searches the archive
@@ -106,28 +139,38 @@ It checks these at each commit, whatever code made the change (src/database.stet
   within a minute of the database's (4).
 - A line loses a picture only to a later delivery or to its own upheld complaint about it. Upholding
   withdraws the picture for good, and a withdrawn one is never delivered (5).
-- Notes, deliveries and decided complaints don't change, and aren't deleted.
+- A closed line has no wanted or reopened tile, and its charges less its credits are its price for
+  each tile that it holds (9). It stays closed, and gets no more delivery notes.
+- Only a closed line is credited, at its price and at the database's time. Its credit notes list each
+  credited tile once, and no other.
+- A relaxed line's `ordered_terms` don't change, and the checks for 3 and 5 hold whatever its terms
+  become (10).
+- Delivery notes, deliveries, credit notes and decided complaints don't change, and aren't deleted.
 
 It takes on trust a line's price and terms, and that it was an operator who upheld a complaint. It
 doesn't check that a retake was needed.
 
 ### Only tested
 
-- **Whole histories** (src/history.tests) of orders, scenes, runs, complaints, decisions, cancels, new
-  prices and passing days go through the server. A slow model judges each run, and gives the tiles,
-  bills and gaps that the server has to show. This is what covers loading, saving and prices.
+- **Whole histories** (src/history.tests) of orders, scenes, runs, complaints, decisions, cancels,
+  relaxed and closed lines, new prices and passing days go through the server. A slow model judges
+  each run, and gives the terms, tiles, credit notes, bills and gaps that the server has to show. This
+  is what covers loading, saving and prices.
 - **The choice of scenes** and of dates, each against a slow model (src/planner.tests).
 - **That a plan is made again** if a complaint on a line with a spread is upheld before it's saved,
-  so that the replacement still comes first (7, src/complaints.tests).
+  so that the replacement still comes first (7, src/complaints.tests). So it is if such a line is
+  relaxed while it waits for a replacement (src/relaxing.tests).
 - **The limit on wanted tiles (8),** at its real size and with orders sent at once (src/orders.tests
   and test/wanted_limit.py). Each order counts them in its own transaction. The database has no rule
   for it.
 - **Privacy (6).** Each route is tried as the wrong customer (src/main.tests), and one customer's
   replies are compared with and without another's dealings (src/access.tests). Those tests leave out
   what NOTES.md says that a customer can still work out.
-- That each of the database's checks refuses a bad write; races between runs, orders, scenes, cancels
-  and decisions; and that a run survives crashes, outages, lost replies and lines that fail.
-- test/largest.py sends the largest allowed requests to the built server.
+- That each of the database's checks refuses a bad write; races between runs, orders, scenes, cancels,
+  decisions, relaxing and closing; that a run survives crashes, outages, lost replies and lines that
+  fail; and that a line is closed and credited together, whatever fails.
+- test/largest.py sends the largest allowed requests to the built server, and test/closing.py closes
+  the largest line during a run.
 - The scripts in slow/ try years of scenes, other writers during a run, and a backlog of open lines.
   They aren't in the gate, so run them after a change to how lines are filled. Each needs an empty
   database in `DATABASE_URL`:
