@@ -1,7 +1,10 @@
 # Notes
 
 ## Open questions
-None.
+- What should happen when a scene's true date doesn't suit a line that already holds it? Correcting it
+  would break rule 1 or 2, and taking the tiles back would break 5, so for now it's refused. The wrong
+  date then stays until each such line is relaxed, or has those tiles retaken or a complaint about them
+  upheld. A closed line has only the last of those.
 
 ## Rules that must always hold
 1. Every tile that I'm sent meets my line's limits on dates, cloud and sharpness.
@@ -16,6 +19,9 @@ None.
 9. Once my line is closed, its charges less its credits are always exactly its price for each tile
    that I still hold.
 10. Relaxing a line never makes me lose a tile or pay for one twice.
+11. Once I've corrected a scene, nothing more is sent under its old date, even by a run that's under
+    way.
+12. Correcting a scene never changes a bill that I already have.
 
 ## Other rules
 - Nothing is delivered until an operator starts a run. It fills exclusive lines and then the rest,
@@ -56,7 +62,17 @@ None.
 - A delivery note or a credit note is dated just before it's saved, so a day's bill can still change
   for a moment after midnight.
 - A line whose last day has passed is `expired`. It isn't a gap, but a late scene can still fill it.
-- A scene can't be changed once it's registered. Its name is unique, and its date isn't in the future.
+- Only a scene's date can be changed once it's registered. Its name is unique, and its date isn't in
+  the future.
+- A correction is refused whole if a line that holds one of the scene's pictures would be left outside
+  its dates or its spread (1, 2), even a closed line. Pictures that a line no longer holds don't count.
+  That's checked last, after 400 and 404.
+- A scene that's corrected during a run waits for the next, like a new one, so lines whose turn is
+  still to come choose among the others. If a line's plan already uses it, the line is planned again,
+  which uses one of its tries.
+- A line with a spread that's waiting for a replacement waits for the next run too, if such a scene
+  has one of its tiles within its dates (7). It isn't listed in `failed_lines`, and ordinary lines
+  don't wait for it.
 - An order's reference is unique for its customer.
 - A complaint is about pictures that the line holds, and a picture has one pending at a time.
   Complaints have no other limit. A decision is final, but a dismissed complaint can be made again.
