@@ -400,5 +400,19 @@ pub Migrations is db.Schema {
     db_rules.on_insert("credit_is_issued_now", "credit", "new.issued_at = now()"),
     db_rules.on_update("credit_is_final", "credit", "false"),
     db_rules.on_delete("credit_is_kept", "credit", "false"),
+
+    // `line_keeps_limits` goes by the dates on the notes, which a correction leaves as they were.
+    // This goes by those of the pictures that the line holds, and replaces `line_keeps_spread`.
+    db_rules.always(
+      "line_keeps_spread_and_dates",
+      "line",
+      """
+        (select min(taken_on) is null or (
+            min(taken_on) >= line.first_day and max(taken_on) <= line.last_day
+            and (line.max_spread_days is null or max(taken_on) - min(taken_on) <= line.max_spread_days))
+          from slot where line_id = line.id)
+        """,
+    ),
+    db_rules.drop("line_keeps_spread"),
   ]
 }

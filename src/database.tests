@@ -74,7 +74,32 @@ test "the database refuses a picture that's outside a line's limits" {
 test "the database refuses pictures that are too far apart" {
   with_deliveries(() => {
     reason = refusal("update slot set scene_id = 2, taken_on = '2027-02-12' where tile = '1,0'")
-    expect reason.contains("line_keeps_spread")
+    expect reason.contains("line_is_accounted_for")
+
+    add_scene("2027-02-12", [4])
+    expect refusal(delivery(Sent {})).contains("line_keeps_spread_and_dates")
+    send_sql(redating(3, "2027-02-11"))
+    expect refusal(delivery(Sent {})) == "accepted"
+    expect refusal(redating(1, "2027-02-09")).contains("line_keeps_spread_and_dates")
+  })
+}
+
+// Moves a scene to another date, with its pictures and the tiles that hold them.
+fn redating(scene: Int, taken_on: Str) -> Sql {
+  """
+    with scenes as (update scene set taken_on = {taken_on}::text::date where id = {scene}),
+    pictures as (update picture set taken_on = {taken_on}::text::date where scene_id = {scene})
+    update slot set taken_on = {taken_on}::text::date where scene_id = {scene}
+    """
+}
+
+test "the database refuses to move a picture outside the dates of a line that holds it" {
+  with_deliveries(() => {
+    for outside in ["2027-01-31", "2027-04-01"] {
+      expect refusal(redating(2, outside)).contains("line_keeps_spread_and_dates")
+    }
+
+    for inside in ["2027-02-01", "2027-03-31"] { expect refusal(redating(2, inside)) == "accepted" }
   })
 }
 
