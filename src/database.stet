@@ -414,5 +414,36 @@ pub Migrations is db.Schema {
         """,
     ),
     db_rules.drop("line_keeps_spread"),
+
+    // A scene's pictures, and the tiles that hold them, follow its date when that's corrected. A
+    // delivery has a date of its own, which stays.
+    db.step(
+      "index_slot_by_scene",
+      "create index concurrently if not exists slot_by_scene on slot (scene_id) where scene_id is not null",
+    ),
+    db.step(
+      "picture_follows_scene",
+      """
+        alter table picture drop constraint picture_scene_id_taken_on_fkey,
+          add constraint picture_scene_id_taken_on_fkey foreign key (scene_id, taken_on)
+            references scene (id, taken_on) on update cascade not valid
+        """,
+    ),
+    db.step(
+      "validate_picture_follows_scene",
+      "alter table picture validate constraint picture_scene_id_taken_on_fkey",
+    ),
+    db.step(
+      "slot_follows_scene",
+      """
+        alter table slot drop constraint slot_scene_id_taken_on_fkey,
+          add constraint slot_scene_id_taken_on_fkey foreign key (scene_id, taken_on)
+            references scene (id, taken_on) match full on update cascade not valid
+        """,
+    ),
+    db.step(
+      "validate_slot_follows_scene",
+      "alter table slot validate constraint slot_scene_id_taken_on_fkey",
+    ),
   ]
 }

@@ -447,3 +447,13 @@ test "a line that was stored before there were credit notes can be relaxed and c
     expect admin().get("/credits").int_at("items.0.cents") == 100
   })
 }
+
+test "a scene that was stored before there were corrections can be corrected" {
+  older_steps = Migrations.steps[..45]  // up to line_keeps_spread_and_dates
+  test_db.run(server.main, older_steps, inserts: [older_rows], () => {
+    expect helpers.correct(1, "2027-02-21").status() == 409
+    expect helpers.correct(1, "2027-02-20").status() == 200
+    expect admin().get("/lines/1/tiles").text_at("items.0.taken_on") == "2027-02-20"
+    expect admin().get("/notes/1").text_at("deliveries.0.picture.taken_on") == "2027-02-10"
+  })
+}

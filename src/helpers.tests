@@ -111,6 +111,10 @@ pub fn add_scene(taken_on: Str, columns: [Int], cloud: Int = 0, sharpness: Int =
     == 201
 }
 
+pub fn correct(scene: Int, taken_on: Str) -> Reply {
+  admin().post("/scenes/{scene}/correct", json.object().put("taken_on", taken_on).finish())
+}
+
 pub fn await_run(id: Int) {
   expect becomes_true(30m, () => admin().get("/runs/{id}").contains("finished_at"))
   expect admin().get("/runs/{id}").int_at("failed_lines.size") == 0

@@ -22,6 +22,7 @@ fn set_up_customer(name: Str) -> Customer {
   )
   line = customer.post("/orders", body).int_at("lines.0.id")
   helpers.run()
+  _ = operator.post("/scenes/{scene}/correct", `{"taken_on":"2027-02-28"}`)
 
   // Upholding one withdraws the whole scene. Otherwise the next customer's run would fill the
   // orders that the test adds for this one, and the new notes would look like a leak.

@@ -1,4 +1,4 @@
-// Operators register scenes. A scene has a picture of each tile that it covers.
+// Operators register and correct scenes. A scene has a picture of each tile that it covers.
 import error
 import json { Json }
 import sql { Row }
@@ -13,6 +13,12 @@ import ./grid { Cloud, Sharpness, Tile }
 
 pub fn add_routes(edit router: http.Router<Text>) {
   router.with(http.Options { max_body: 2 << 20 }, large => large.change("POST /scenes", register))
+
+  // Any number of lines may hold a scene, so this gets as long as the database gives a transaction.
+  router.with(
+    http.Options { time_limit: 30m },
+    long => long.change("POST /scenes/:id/correct", correct),
+  )
   router.read("GET /scenes", list_scenes)
   router.query("GET /scenes/:id/pictures", list_pictures)
 }
@@ -28,11 +34,14 @@ data NewScene is Json { name: SceneName, taken_on: Date, pictures: NewPictures }
 data Scene is Json, Row { id: Id<Scenes>, name: Text, taken_on: Date }
 data PictureRow is Row { scene_id: Id<Scenes>, taken_on: Date, picture: NewPicture }
 
-fn register(staff: Staff<Text>, edit tx: Tx, new: NewScene) -> Created<Scene> {
-  if new.taken_on > time.date(Clock.now()) {
+fn check_not_future(taken_on: Date) {
+  if taken_on > time.date(Clock.now()) {
     fail error.bad_request("A scene can't have been taken in the future.", code: "future_scene")
   }
+}
 
+fn register(staff: Staff<Text>, edit tx: Tx, new: NewScene) -> Created<Scene> {
+  check_not_future(new.taken_on)
   if Set.of(new.pictures.map(picture => picture.tile)).size < new.pictures.size {
     fail error.bad_request("A scene has only one picture of a tile.", code: "repeated_tile")
   }
@@ -47,6 +56,44 @@ fn register(staff: Staff<Text>, edit tx: Tx, new: NewScene) -> Created<Scene> {
     new.pictures.map(picture => PictureRow { scene_id: scene.id, taken_on: new.taken_on, picture })
   _ = tx.insert_all(access.pictures(staff), rows)
   Created(scene)
+}
+
+// Postgres has no year 0, and that has to be refused even if the scene doesn't exist.
+type StorableDate = Date where it.year >= 1, "must be in the year 1 or later"
+data Correction is Json { taken_on: StorableDate }
+
+fn correct(staff: Staff<Text>, edit tx: Tx, id: Int, new: Correction) -> Scene {
+  check_not_future(new.taken_on)
+
+  // This keeps a run from sending the scene to more lines meanwhile, each of which would conflict.
+  scenes = access.scenes(staff)
+  scene = error.found(tx.one<Scene>("select * from {scenes} where id = {id} for update"))
+  if scene.taken_on == new.taken_on { return scene }
+
+  if first_unsuited_line(staff, edit tx, id, new.taken_on) is some(line_id) {
+    fail error.conflict(
+      "Line {line_id} holds this scene, and that day is outside its dates or its spread.",
+      code: "outside_terms",
+    )
+  }
+
+  // Foreign keys pass the date on to its pictures, and to the slots that hold them.
+  tx.must_change("update {scenes} set taken_on = {new.taken_on} where id = {id}")
+  Scene { ..scene, taken_on: new.taken_on }
+}
+
+// Returns the oldest line that holds a picture from the scene, and couldn't if it had that date.
+fn first_unsuited_line(staff: Staff<Text>, edit tx: Tx, scene_id: Int, day: Date) -> Int? {
+  slots = access.slots(staff)
+  tx.one<Int>("""
+    select line.id from {access.lines(staff)} line
+    where line.id in (select slot.line_id from {slots} slot where slot.scene_id = {scene_id})
+      and ({day}::date not between line.first_day and line.last_day or exists (
+        select 1 from {slots} other
+        where other.line_id = line.id and other.scene_id <> {scene_id}
+          and abs(other.taken_on - {day}::date) > line.max_spread_days))
+    order by line.id limit 1
+    """)
 }
 
 fn list_scenes(staff: Staff<Text>, paging: owned.Wanted<100>) -> Page<Scene> {
