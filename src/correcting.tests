@@ -1,5 +1,6 @@
 import json
 import keys
+import tasks
 import server/scenarios { Reply, TestClient }
 import ./helpers {
   Wanted, add_scene, admin, charges, complain, correct, day, held, order_line, past_dates,
@@ -206,5 +207,50 @@ test "a closed line stands in a correction's way, but not with pictures that it 
     uphold(complain(ann, line, 1, [2]))
     billed = bill(ann).body
     expect correct(1, day(-1)).status() == 200 and bill(ann).body == billed
+  })
+}
+
+test "once a scene is corrected, a run that's under way sends nothing under its old date" {
+  delay = 20ms * each(0..=20)
+  with_server(() => {
+    ann = sign_up("ann")
+    lines = [order_line(ann, [1]), order_line(ann, [1])]
+    add_scene(day(-15), [1])
+    run_id = admin().post("/runs", "").int_at("id")
+    scenarios.wait(delay)
+    expect correct(1, day(-14)).status() == 200
+    earlier = charges(ann).size
+    helpers.await_run(run_id)
+
+    helpers.run()
+    expect charges(ann) == [100, 100] and lines.all(line => shown(line) == [day(-14)])
+    for i in earlier..2 {
+      expect noted_dates(ann.get("/notes").int_at("items.{i}.id")) == [day(-14)]
+    }
+  })
+}
+
+test "of a delivery and a correction that would put it outside its line's dates, only one is made" {
+  delay = 10ms * each(0..=25)
+  with_server(() => {
+    line = order_line(sign_up("ann"), [1], past_dates())
+    add_scene(day(-15), [1])
+    run_id = admin().post("/runs", "").int_at("id")
+    scenarios.wait(delay)
+    status = correct(1, day(-5)).status()
+    helpers.await_run(run_id)
+    expect (status, held(line)) is (200, "-") | (409, "1")
+  })
+}
+
+test "two corrections at once can't together take a line past its spread" {
+  with_server(() => {
+    line = order_line(sign_up("ann"), [1, 2], Wanted { max_spread_days: 1 })
+    add_scene(day(-15), [1])
+    add_scene(day(-15), [2])
+    helpers.run()
+    statuses = tasks.map_index(2, i => correct(i + 1, day([-16, -14][i])).status())
+    expect statuses.sorted() == [200, 409]
+    expect shown(line) == [listed_date(1), listed_date(2)]
   })
 }

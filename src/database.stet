@@ -445,5 +445,15 @@ pub Migrations is db.Schema {
       "validate_slot_follows_scene",
       "alter table slot validate constraint slot_scene_id_taken_on_fkey",
     ),
+
+    // A run can't go by the date to see that a scene was corrected, since it may have been put
+    // back.
+    db.step(
+      "count_corrections",
+      """
+        alter table scene add corrections bigint not null default 0;
+        create index corrected_scene on scene (id) where corrections > 0
+        """,
+    ),
   ]
 }

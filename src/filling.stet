@@ -32,9 +32,22 @@ pub fn candidates() -> sql.Rows<Candidate> {
     """
 }
 
-// What there was when a run began. A later scene waits for the next run, or it would go to the
-// lines that come last.
-pub data Agenda { line_ids: List<Int>, scene_ids: Set<Int> }
+// What there was when a run began. A scene that's registered or corrected later waits for the next
+// run, or it would go to the lines that come last.
+pub data Agenda { line_ids: List<Int>, archive: Archive }
+
+// How many times each scene had been corrected, by its id.
+pub data Archive { corrections: Map<Int, Int> }
+
+data SceneRow is Row { id: Int, corrections: Int }
+
+// Returns those of its scenes that have been corrected since.
+fn Archive.outdated(self, edit tx: Tx) -> Set<Int> {
+  corrected = tx.all<SceneRow>("select * from {access.for_run().scenes} where corrections > 0")
+  changed =
+    corrected.filter(scene => @corrections.get(scene.id) is some(n) and n != scene.corrections)
+  Set.of(changed.map(scene => scene.id))
+}
 
 // Its lines are those with a tile missing, in the order in which to fill them. Exclusive lines go
 // first, since an ordinary delivery would put a new scene out of their reach.
@@ -45,26 +58,29 @@ pub fn agenda(edit tx: Tx) -> Agenda {
     where exists (select 1 from {all.slots} slot where slot.line_id = line.id and slot.is_open)
     order by exclusive_days > 0 desc, id
     """)
-  Agenda { line_ids, scene_ids: Set.of(tx.all<Int>("select id from {all.scenes}")) }
+  scenes = tx.all<SceneRow>("select id, corrections from {all.scenes}")
+  corrections = Map.of(scenes, scene => (scene.id, scene.corrections))
+  Agenda { line_ids, archive: Archive { corrections } }
 }
 
 // Does nothing if those scenes have nothing new to deliver, so it's safe to repeat.
-pub fn fill_line(run_id: Int, line_id: Int, scene_ids: Set<Int>) {
-  found = db.snapshot(tx => survey(edit tx, line_id, scene_ids)) else return
+pub fn fill_line(run_id: Int, line_id: Int, archive: Archive) {
+  found = db.snapshot(tx => survey(edit tx, line_id, archive)) else return
   owed = found.owed()
   proposal = cores.compute(() => found.plan()) else fail error.unavailable("the run was canceled")
   if not proposal.is_empty() {
-    db.transaction(tx => confirm(edit tx, run_id, line_id, proposal, owed))
+    db.transaction(tx => confirm(edit tx, run_id, line_id, archive, proposal, owed))
   }
 }
 
 // Returns none if there's no picture for any missing tile.
-fn survey(edit tx: Tx, line_id: Int, scene_ids: Set<Int>) -> Situation? {
+fn survey(edit tx: Tx, line_id: Int, archive: Archive) -> Situation? {
   _ = try tx.one<Int>(
     "select line_id from {candidates()} candidate where line_id = {line_id} and is_open limit 1"
   )
 
   var stock = Stock {}
+  outdated = archive.outdated(edit tx)
   tiles = tx.all<Tile>("select tile from {access.for_run().slots} where line_id = {line_id}")
 
   // A tile can have thousands of pictures, and requests wait while a statement's rows are read.
@@ -72,7 +88,8 @@ fn survey(edit tx: Tx, line_id: Int, scene_ids: Set<Int>) -> Situation? {
     for found in tx.all<TilePicture>(
       "select * from {candidates()} candidate where line_id = {line_id} and tile = any({few})"
     ) {
-      if scene_ids.has(found.picture.scene_id) { stock.add(found) }
+      scene_id = found.picture.scene_id
+      if archive.corrections.has(scene_id) and not outdated.has(scene_id) { stock.add(found) }
     }
   }
 
@@ -82,7 +99,14 @@ fn survey(edit tx: Tx, line_id: Int, scene_ids: Set<Int>) -> Situation? {
 // Plans again with just the proposed pictures, which is quick. So the planner's claims hold of the
 // rows as they are in this transaction, whatever has happened since the survey. `owed` is what
 // the line was waiting for then.
-fn confirm(edit tx: Tx, run_id: Int, line_id: Int, proposal: [Delivery], owed: Owed?) {
+fn confirm(
+  edit tx: Tx,
+  run_id: Int,
+  line_id: Int,
+  archive: Archive,
+  proposal: [Delivery],
+  owed: Owed?,
+) {
   all = access.for_run()
 
   // A line that has been closed since needs nothing, so that mustn't count as a failed try.
@@ -99,6 +123,7 @@ fn confirm(edit tx: Tx, run_id: Int, line_id: Int, proposal: [Delivery], owed: O
   }
 
   current = load(edit tx, line_id, stock)
+  if waits_for_next_run(edit tx, current, archive) { return }
   deliveries = current.plan()
 
   // If a tile has been reopened since, or the terms relaxed, other dates may now have more
@@ -116,6 +141,24 @@ fn confirm(edit tx: Tx, run_id: Int, line_id: Int, proposal: [Delivery], owed: O
     returning id
     """))
   save_deliveries(edit tx, note_id, line_id, deliveries)
+}
+
+// A corrected scene was left out of the plan. If other dates might have more replacements with it,
+// the line waits as well, and isn't billed for new ground in their place.
+fn waits_for_next_run(edit tx: Tx, current: Situation, archive: Archive) -> Bool {
+  terms = current.line.terms
+  if terms.max_spread_days is none or current.owed() is none { return false }
+
+  outdated = archive.outdated(edit tx)
+  if outdated.is_empty() { return false }
+
+  relevant = tx.one<Int>("""
+    select scene_id from {access.for_run().pictures}
+    where scene_id = any({outdated.keys()}) and tile = any({current.slots.map(slot => slot.tile)})
+      and taken_on between {terms.first_day} and {terms.last_day}
+    limit 1
+    """)
+  relevant is not none
 }
 
 // The pictures to choose from.

@@ -65,7 +65,7 @@ fn fill_lines(_: Text, job: jobs.Job<Queued>) -> List<Int> {
   agenda = db.snapshot(tx => filling.agenda(edit tx))
   var failed = List<Int>()
   for line_id in agenda.line_ids {
-    with_retries(() => filling.fill_line(run_id, line_id, agenda.scene_ids)) catch e {
+    with_retries(() => filling.fill_line(run_id, line_id, agenda.archive)) catch e {
       // A shutdown or an outage isn't the line's fault. The run will start again.
       if tasks.is_canceled() { fail error.unavailable("the run was interrupted") }
       Log.line("run {run_id} couldn't fill line {line_id}: {e}")

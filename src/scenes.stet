@@ -78,7 +78,9 @@ fn correct(staff: Staff<Text>, edit tx: Tx, id: Int, new: Correction) -> Scene {
   }
 
   // Foreign keys pass the date on to its pictures, and to the slots that hold them.
-  tx.must_change("update {scenes} set taken_on = {new.taken_on} where id = {id}")
+  tx.must_change(
+    "update {scenes} set taken_on = {new.taken_on}, corrections = corrections + 1 where id = {id}"
+  )
   Scene { ..scene, taken_on: new.taken_on }
 }
 
