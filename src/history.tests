@@ -90,12 +90,38 @@ fn World.add_scene(edit self) {
   @ledger.scenes.push(Scene { id: admin().post("/scenes", body).int_at("id"), taken_on, pictures })
 }
 
+data SceneView is Json { id: Int, taken_on: Date }
+
+fn World.correct(edit self) {
+  if @ledger.scenes.is_empty() { return }
+
+  // Often one that has been sent.
+  any_index = @rng.below(@ledger.scenes.size)
+  sent = @ledger.scenes.find_where(scene => @ledger.notes.last()?.has_scene(scene.id) == true)
+  index = @pick([any_index, sent else any_index])
+  day = after(@ledger.scenes[index].taken_on, @pick([-3, -2, -1, -1, 0, 1, 1, 2]))
+  reply = helpers.correct(@ledger.scenes[index].id, "{day}")
+  if @ledger.correct(index, day) is some(code) {
+    expect reply.status() == if code == "future_scene" { 400 } else { 409 }
+    expect reply.text_at("code") == code
+  } else {
+    expect reply.status() == 200
+  }
+
+  expect items<SceneView>(admin().get("/scenes"))
+    == @ledger.scenes.map(scene => SceneView { id: scene.id, taken_on: scene.taken_on })
+}
+
 data Listed is Json { id: Int }
+
+fn read_notes(path: Str) -> List<Note> {
+  items<Listed>(admin().get(path))
+    .map(one => json.decode<Note>(admin().get("/notes/{one.id}").body))
+}
 
 fn await_notes(run_id: Int) -> List<Note> {
   helpers.await_run(run_id)
-  listed = items<Listed>(admin().get("/notes?run_id={run_id}"))
-  listed.map(one => json.decode<Note>(admin().get("/notes/{one.id}").body))
+  read_notes("/notes?run_id={run_id}")
 }
 
 fn World.run(edit self) {
@@ -249,6 +275,7 @@ table Step      | weight: F64 {
   cancel        | 1.0
   relax         | 2.0
   close         | 1.0
+  correct       | 2.5
 }
 
 fn World.take_step(edit self) {
@@ -263,6 +290,7 @@ fn World.take_step(edit self) {
     :cancel => @cancel()
     :relax => @relax()
     :close => @close()
+    :correct => @correct()
   }
 }
 
@@ -283,8 +311,9 @@ fn World.compare_line(self, line: Line) {
     taken_on: slot.held?.taken_on,
   })
 
+  days = shown.filter_map(slot => slot.taken_on)
+  expect days.all(day => line.terms.first_day <= day <= line.terms.last_day)
   if line.terms.max_spread_days is some(spread) {
-    days = shown.filter_map(slot => slot.taken_on)
     expect days.all(one => days.all(other => one <= after(other, spread)))
   }
 
@@ -359,13 +388,14 @@ fn play(seed: u64, steps: Int) -> Ledger {
   }
 
   for line in world.ledger.lines { world.compare_line(line) }
+  expect read_notes("/notes") == world.ledger.notes
   expect_no_harm(world.ledger)
   world.ledger
 }
 
 test "the server agrees with the ledger over a whole history" (seed: u64) {
   set_time_limit(5m)
-  with_server(() => { _ = play(seed, 70) })
+  with_server(() => { _ = play(seed, 77) })
 }
 
 test "a run that overlaps new scenes and orders acts as if it took no time" (seed: u64) {
@@ -388,13 +418,19 @@ test "a run that overlaps new scenes and orders acts as if it took no time" (see
 test "a history reaches the hard cases" {
   set_time_limit(5m)
   with_server(() => {
-    ledger = play(30, 70)
+    ledger = play(66, 77)
     for kind in ["first", "replacement", "retake"] {
       expect ledger.notes.any(note => note.deliveries.any(sent => sent.kind == kind))
     }
 
     expect ledger.lines.any(line => not line.is_closed and line.slots.any(slot => slot.is_canceled))
     expect ledger.gaps().any(gap => not gap.retake.is_empty())
+
+    // A scene was corrected after it was sent.
+    expect ledger.notes.flat_map(note => note.deliveries.map(sent => sent.picture)).any(sent => {
+      ledger.scenes.any(scene => scene.id == sent.scene_id and scene.taken_on != sent.taken_on)
+    })
+
     expect ledger.notes.any(ours => {
       ours.note.exclusive_until is not none and ledger.notes.any(theirs => {
         theirs.note.customer_id != ours.note.customer_id
@@ -407,7 +443,7 @@ test "a history reaches the hard cases" {
 test "a history reaches a credit after closing, and a picture that only relaxed terms allow" {
   set_time_limit(5m)
   with_server(() => {
-    ledger = play(13, 70)
+    ledger = play(7, 77)
     expect ledger.lines.any(line => ledger.credits.count(((_, one)) => one.line_id == line.id) > 1)
     expect ledger.notes.any(note => {
       ordered = ledger.line(note.note.line_id).ordered_terms

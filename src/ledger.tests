@@ -159,6 +159,31 @@ pub fn Line.relax(edit self, asked: Relaxation) -> Text? {
   none
 }
 
+// Returns the code with which the service has to refuse it, if any.
+pub fn Ledger.correct(edit self, scene_index: Int, day: Date) -> Text? {
+  if day > @today { return "future_scene" }
+
+  var lines = copy @lines
+  for edit line in lines {
+    for edit slot in line.slots {
+      if edit slot.held is some(picture) and picture.scene_id == @scenes[scene_index].id {
+        picture.taken_on = day
+      }
+    }
+  }
+
+  if not lines.all(line => line.keeps_its_dates()) { return "outside_terms" }
+  @lines = lines
+  @scenes[scene_index].taken_on = day
+  none
+}
+
+fn Line.keeps_its_dates(self) -> Bool {
+  @slots.filter_map(slot => slot.held?.taken_on).all(day => {
+    @terms.first_day <= day <= @terms.last_day and @slots.all(slot => slot.fits_with(day, @terms))
+  })
+}
+
 pub fn Ledger.close(edit self, line_index: Int) {
   @lines[line_index].is_closed = true
   @lines[line_index].cancel()
