@@ -175,6 +175,7 @@ test "a line is closed and credited together, and only once, whatever fails" {
     helpers.run()
     uphold(complain(ann, line, 1, [1]))
     simulate(() => { _ = close(ann, line) })
+    scenarios.wait(1s)  // A close whose connection was lost may still be running.
     is_closed = ann.get("/lines/{line}").text_at("status") == "closed"
     expect refunds(ann).sum() == if is_closed { 100 } else { 0 }
     expect close(ann, line).status() == 200 and refunds(ann) == [100]
