@@ -2,14 +2,17 @@
 import cores
 import error
 import sql { Row }
+import tasks
 import time { Date }
 import server/db { Tx }
+import server/marks
 import server/row
 import ./access
 import ./grid { Picture, Tile }
 import ./lines { SlotState }
 import ./planner { Delivery, Slot }
 import ./rights { Sale }
+import ./scenes
 import ./terms { Terms }
 
 data Candidate is Row { line_id: Int, is_open: Bool, found: TilePicture }
@@ -58,8 +61,8 @@ pub fn agenda(edit tx: Tx) -> Agenda {
     where exists (select 1 from {all.slots} slot where slot.line_id = line.id and slot.is_open)
     order by exclusive_days > 0 desc, id
     """)
-  scenes = tx.all<SceneRow>("select id, corrections from {all.scenes}")
-  corrections = Map.of(scenes, scene => (scene.id, scene.corrections))
+  rows = tx.all<SceneRow>("select id, corrections from {all.scenes}")
+  corrections = Map.of(rows, scene => (scene.id, scene.corrections))
   Agenda { line_ids, archive: Archive { corrections } }
 }
 
@@ -69,7 +72,21 @@ pub fn fill_line(run_id: Int, line_id: Int, archive: Archive) {
   owed = found.owed()
   proposal = cores.compute(() => found.plan()) else fail error.unavailable("the run was canceled")
   if not proposal.is_empty() {
-    db.transaction(tx => confirm(edit tx, run_id, line_id, archive, proposal, owed))
+    between_corrections(tx => confirm(edit tx, run_id, line_id, archive, proposal, owed))
+  }
+}
+
+// Runs a transaction once no scene is being corrected. The wait uses none of the line's tries.
+fn between_corrections(change: marks.Change<Tx>) {
+  loop {
+    is_done = db.transaction(tx => {
+      if not scenes.hold_off_corrections(edit tx) { return false }
+      change(edit tx)
+      true
+    })
+
+    if is_done { return }
+    if tasks.sleep(100ms) is not :woke { fail error.unavailable("the run was canceled") }
   }
 }
 

@@ -6,6 +6,7 @@ import time { Date }
 import server/db { Page, Tx }
 import server/http { Created, Staff }
 import server/owned
+import server/row
 import server/row_ids { Id }
 import server/verbs { Verbs }
 import ./access { Scenes }
@@ -62,14 +63,23 @@ fn register(staff: Staff<Text>, edit tx: Tx, new: NewScene) -> Created<Scene> {
 type StorableDate = Date where it.year >= 1, "must be in the year 1 or later"
 data Correction is Json { taken_on: StorableDate }
 
+// A correction conflicts with the notes that are saved meanwhile, so a run could make it lose every
+// try. This lock has the run give way. No rule depends on it.
+const correction_lock: Sql = "hashtext(current_schema() || '.correction')"
+
+// Keeps corrections waiting until the transaction ends, or returns false if one is under way. It
+// doesn't queue, or it would get in ahead of that correction's next try.
+pub fn hold_off_corrections(edit tx: Tx) -> Bool {
+  row.required(tx.execute_one<Bool>("select pg_try_advisory_xact_lock_shared({correction_lock})"))
+}
+
 fn correct(staff: Staff<Text>, edit tx: Tx, id: Int, new: Correction) -> Scene {
   check_not_future(new.taken_on)
-
-  // This keeps a run from sending the scene to more lines meanwhile, each of which would conflict.
   scenes = access.scenes(staff)
-  scene = error.found(tx.one<Scene>("select * from {scenes} where id = {id} for update"))
+  scene = error.found(tx.find<Scene>(scenes, id))
   if scene.taken_on == new.taken_on { return scene }
 
+  tx.execute("select pg_advisory_xact_lock({correction_lock})")
   if first_unsuited_line(staff, edit tx, id, new.taken_on) is some(line_id) {
     fail error.conflict(
       "Line {line_id} holds this scene, and that day is outside its dates or its spread.",
@@ -89,11 +99,10 @@ fn first_unsuited_line(staff: Staff<Text>, edit tx: Tx, scene_id: Int, day: Date
   slots = access.slots(staff)
   tx.one<Int>("""
     select line.id from {access.lines(staff)} line
-    where line.id in (select slot.line_id from {slots} slot where slot.scene_id = {scene_id})
-      and ({day}::date not between line.first_day and line.last_day or exists (
-        select 1 from {slots} other
-        where other.line_id = line.id and other.scene_id <> {scene_id}
-          and abs(other.taken_on - {day}::date) > line.max_spread_days))
+    where line.id = any(array(select distinct line_id from {slots} where scene_id = {scene_id}))
+      and ({day}::date not between line.first_day and line.last_day or line.max_spread_days < (
+        select max(abs(other.taken_on - {day}::date)) from {slots} other
+        where other.line_id = line.id and other.scene_id <> {scene_id}))
     order by line.id limit 1
     """)
 }

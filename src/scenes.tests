@@ -1,5 +1,7 @@
 import keys
+import tasks
 import server/scenarios
+import server/test_db
 import ./helpers { admin, scene_body, server_keys, sign_up, with_server }
 
 with scenarios
@@ -36,5 +38,35 @@ test "a scene that can't be right is refused" {
     }
 
     expect admin().get("/scenes").int_at("items.size") == 0
+  })
+}
+
+// Stands in for a correction of a scene that very many lines hold.
+fn hold_correction_lock(until: Moment) {
+  with db.Pool = db.new_pool(), db.Db = test_db.of_scene() {
+    db.transaction(tx => {
+      tx.execute("select pg_advisory_xact_lock({correction_lock})")
+      while Clock.now() < until { _ = tx.one<Int>("select 1") }
+    })
+  }
+}
+
+test "a run waits for a correction, for longer than a line's tries would last" {
+  with_server(() => {
+    line = helpers.order_line(sign_up("ann"), [1])
+    helpers.add_scene("2027-03-01", [1])
+    until = Clock.now() + 30s
+    _ = tasks.all(
+      () => hold_correction_lock(until),
+      () => {
+        scenarios.wait(1s)
+        run_id = admin().post("/runs", "").int_at("id")
+        scenarios.wait(28s)
+        expect helpers.held(line) == "-"
+        helpers.await_run(run_id)
+      },
+    )
+
+    expect helpers.held(line) == "1"
   })
 }
