@@ -41,6 +41,9 @@ def exercise():
     def register(_):
         add_scene(square(1))
 
+    def correct(n):
+        call("POST", f"/scenes/{hazy}/correct", {"taken_on": day(-1 - n)})
+
     done = threading.Event()
 
     def repeat(write):
@@ -50,7 +53,7 @@ def exercise():
             write(n)
 
     with ThreadPoolExecutor() as pool:
-        writes = [order_too_much, order_and_cancel, complain_and_uphold, register]
+        writes = [order_too_much, order_and_cancel, complain_and_uphold, register, correct]
         writers = [pool.submit(repeat, write) for write in writes]
         try:
             run(seconds=120)

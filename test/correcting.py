@@ -1,0 +1,67 @@
+#!/usr/bin/env python3
+"""The largest scene is corrected once it's delivered, and again while a run is sending it."""
+import time
+from concurrent.futures import ThreadPoolExecutor
+
+from client import add_scene, call, day, order_lines, run, sign_up, square, timed, with_server
+
+AREA = square(100)
+PAST = {"first_day": day(-20), "last_day": day(-10)}
+
+
+def correct(scene, days_ago):
+    timed("POST", f"/scenes/{scene}/correct", {"taken_on": day(-days_ago)})
+
+
+def shown_dates(lines):
+    return [slot["taken_on"] for line in lines for slot in call("GET", f"/lines/{line}/tiles")["items"]]
+
+
+def notes(token):
+    return [note["id"] for note in call("GET", "/notes", token=token)["items"]]
+
+
+def due_cents(token):
+    return call("GET", f"/bills?first_day={day(0)}&last_day={day(1)}", token=token)["items"][0]["due_cents"]
+
+
+def after_a_run(scene):
+    ann = sign_up("ann")
+    lines = [order_lines(ann, AREA[start:start + 2500], **PAST)[0] for start in range(0, 10_000, 2500)]
+    run()
+    correct(scene, 16)
+    assert shown_dates(lines) == [day(-16)] * 10_000
+    assert [call("GET", f"/lines/{line}")["status"] for line in lines] == ["complete"] * 4
+    assert due_cents(ann) == 1_000_000
+
+
+def during_a_run(scene, days_ago, delay):
+    bo = sign_up("bo")
+    lines = order_lines(bo, AREA[:500], count=20, max_spread_days=0, **PAST)
+    with ThreadPoolExecutor() as pool:
+        running = pool.submit(run)
+        while not notes(bo) and not running.done():
+            time.sleep(0.01)
+        time.sleep(delay)
+        correct(scene, days_ago)
+        earlier = notes(bo)
+        running.result()
+
+    print(f"{len(earlier)} of 20 lines were filled first", flush=True)
+    assert notes(bo) == earlier
+    run()
+    for note in notes(bo)[len(earlier):]:
+        deliveries = call("GET", f"/notes/{note}")["deliveries"]
+        assert {sent["picture"]["taken_on"] for sent in deliveries} == {day(-days_ago)}
+    assert shown_dates(lines) == [day(-days_ago)] * 10_000 and due_cents(bo) == 1_000_000
+
+
+def exercise():
+    call("PUT", "/tariff", {"tile_cents": 100, "exclusive_day_cents": 10})
+    scene = add_scene(AREA, days_ago=15)
+    after_a_run(scene)
+    for days_ago, delay in [(17, 0), (18, 0.03), (19, 0.06)]:
+        during_a_run(scene, days_ago, delay)
+
+
+with_server(exercise)
