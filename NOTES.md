@@ -70,6 +70,7 @@
 - A scene that's corrected during a run waits for the next, like a new one, so lines whose turn is
   still to come choose among the others. If a line's plan already uses it, the line is planned again,
   which uses one of its tries.
+- A run saves nothing while any scene is being corrected. That wait uses none of a line's tries.
 - A line with a spread that's waiting for a replacement waits for the next run too, if such a scene
   has one of its tiles within its dates (7). It isn't listed in `failed_lines`, and ordinary lines
   don't wait for it.

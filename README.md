@@ -54,6 +54,21 @@ about the tiles that they hold, and is credited at once if that's upheld.
 A build from before credit notes can't read a credited tile, so stop any such copies before you
 upgrade. They won't start on the database afterward.
 
+### When a scene has the wrong date
+
+An operator can correct it, as often as they need to:
+
+    api $ADMIN_TOKEN POST /scenes/1/correct '{"taken_on": "2027-01-05"}'
+
+Its pictures, the tiles that hold them and the gaps follow at once, and the next run chooses by the
+new date. Delivery notes and bills stay as they were. A future date gets 400 `future_scene`.
+
+If a line holds one of its pictures, and the new date is outside that line's dates or its spread, the
+correction gets 409 `outside_terms` and nothing changes. The message names the oldest such line.
+
+It takes about a second for each 40,000 delivered tiles that hold the scene. One that takes over 2 s
+can get 503 if customers keep ordering meanwhile, and is safe to send again.
+
 ## The API
 
 A tile is `"x,y"`. Cloud is a percentage, and sharpness is a score from 0 to 100, where higher is
@@ -66,6 +81,7 @@ pictures, and `exclusive_days`. Limits are inclusive, and days are in UTC.
 | `POST /accounts/:id/token` | Admin | Issues a token, and ends the last one that it issued. It never ends `ADMIN_TOKEN` |
 | `PUT /tariff` | Admin | Sets the prices |
 | `POST /scenes` | Operator | Registers a scene |
+| `POST /scenes/:id/correct` | Operator | Takes `taken_on`, and changes the scene's date |
 | `GET /scenes`, `/scenes/:id/pictures` | Operator | What's registered |
 | `POST /runs` | Operator | Starts filling open lines, in the background |
 | `GET /runs/:id` | Operator | Has `finished_at` once it's done, and any `failed_lines` |
@@ -131,8 +147,9 @@ pictures that were found when the line was planned, a moment before it's saved.
 ### Checked by the database
 
 It checks these at each commit, whatever code made the change (src/database.stet). They aren't proved.
-- Each delivery describes its picture truly, and meets its line's limits (1).
-- A line holds the pictures that it was last sent, and they keep its spread (2).
+- Each new delivery describes its picture as it is then (11), and meets its line's limits (1).
+- A line holds the pictures that it was last sent. They have their scenes' dates, even after a
+  correction, and those keep the line's dates (1) and its spread (2).
 - A tile's first delivery costs the line's price, and later ones are free. A note adds up, and a
   canceled tile is never delivered (3).
 - A note's exclusive period is its line's, and no sale clashes with an exclusive one. A note's time is
@@ -146,6 +163,7 @@ It checks these at each commit, whatever code made the change (src/database.stet
 - A relaxed line's `ordered_terms` don't change, and the checks for 3 and 5 hold whatever its terms
   become (10).
 - Delivery notes, deliveries, credit notes and decided complaints don't change, and aren't deleted.
+  Bills are made from just those notes, so a correction can't change one (12).
 
 It takes on trust a line's price and terms, and that it was an operator who upheld a complaint. It
 doesn't check that a retake was needed.
@@ -153,13 +171,15 @@ doesn't check that a retake was needed.
 ### Only tested
 
 - **Whole histories** (src/history.tests) of orders, scenes, runs, complaints, decisions, cancels,
-  relaxed and closed lines, new prices and passing days go through the server. A slow model judges
-  each run, and gives the terms, tiles, credit notes, bills and gaps that the server has to show. This
-  is what covers loading, saving and prices.
+  relaxed and closed lines, corrections, new prices and passing days go through the server. A slow
+  model judges each run, and gives the terms, tiles, credit notes, bills and gaps that the server has
+  to show. This is what covers loading, saving, prices and which corrections are refused.
 - **The choice of scenes** and of dates, each against a slow model (src/planner.tests).
 - **That a plan is made again** if a complaint on a line with a spread is upheld before it's saved,
   so that the replacement still comes first (7, src/complaints.tests). So it is if such a line is
   relaxed while it waits for a replacement (src/relaxing.tests).
+- **That a scene which is corrected during a run waits for the next,** along with any line with a
+  spread that it might give a replacement (7, src/filling.tests).
 - **The limit on wanted tiles (8),** at its real size and with orders sent at once (src/orders.tests
   and test/wanted_limit.py). Each order counts them in its own transaction. The database has no rule
   for it.
@@ -167,10 +187,10 @@ doesn't check that a retake was needed.
   replies are compared with and without another's dealings (src/access.tests). Those tests leave out
   what NOTES.md says that a customer can still work out.
 - That each of the database's checks refuses a bad write; races between runs, orders, scenes, cancels,
-  decisions, relaxing and closing; that a run survives crashes, outages, lost replies and lines that
-  fail; and that a line is closed and credited together, whatever fails.
-- test/largest.py sends the largest allowed requests to the built server, and test/closing.py closes
-  the largest line during a run.
+  decisions, corrections, relaxing and closing; that a run survives crashes, outages, lost replies and
+  lines that fail; and that a line is closed and credited together, whatever fails.
+- test/largest.py sends the largest allowed requests to the built server. test/closing.py closes the
+  largest line during a run, and test/correcting.py corrects the largest scene during one.
 - The scripts in slow/ try years of scenes, other writers during a run, and a backlog of open lines.
   They aren't in the gate, so run them after a change to how lines are filled. Each needs an empty
   database in `DATABASE_URL`:
