@@ -124,25 +124,31 @@ Of the function that decides what one run sends to one line (`plan`, in src/plan
 - It never sends a withdrawn picture (5).
 - On a line with no spread, it leaves no tile missing for which there's a picture that it may send,
   and sends no retakes.
-- On a line with a spread, no other dates would fill more tiles without losing one, or fill as many
-  with more replacements (7), or as many of both with fewer retakes. Nor would any that fill as many
-  bill fewer. A line that's within its spread only gets retakes if it gains a tile too.
+- On a line with a spread, it takes the best of the dates that lose no tile: those that fill the most
+  tiles, then those with the most replacements (7), and then those with the fewest retakes. So none
+  that fill as many tiles would cost less.
+- A line that's within its spread only gets retakes if it gains a tile too.
 
 Of the function that works out a relaxed line's terms (`Terms.relaxed`, in src/terms.stet):
 - It refuses just when one of the values is tighter than the line's.
 - The new terms allow every picture and every spread that the old ones did, and have the same
   exclusive days (10). That they take the values that were asked for is only tested.
 
-Apart from that, an exclusive line's period comes to exactly its days, for any delivery before the
-year 10,000, and an ordinary line has none (src/terms.stet). And the query that searches the archive
-is only used in a snapshot, while one line is being filled (src/main.stet).
+Two more things are proved:
+- An exclusive line's period comes to exactly its days, for any delivery before the year 10,000, and an
+  ordinary line has none (src/terms.stet).
+- The search for a line's pictures is only made in a line's own turn, and never in a transaction that
+  writes (src/main.stet).
 
-**Where the proofs stop.** `plan` is given the line's tiles, their pictures, which of those are
-withdrawn, those scenes' earlier sales, and the time. Loading all that and saving the answer aren't
-proved, and nor is anything about a route. The proofs are about calls that return: if one panics or
-takes too long, the line is listed in `failed_lines`. They don't say which scene is chosen among
-those that may be sent, or how other ties between dates are broken. "Other dates" are judged by the
-pictures that were found when the line was planned, a moment before it's saved.
+**Where the proofs stop.**
+- They're about the plan, and not about what a run sends. Finding the pictures and their earlier sales,
+  and saving the plan, aren't proved. Nor is any route, including correcting a scene's date.
+- "No tile missing" and "the best dates" go by the pictures that `plan` is given. A run leaves out
+  scenes that were registered or corrected after it began.
+- A run may send a line nothing, even though it could be filled. If the line keeps failing or takes too
+  long, it's listed in `failed_lines`. If it's held back for a corrected scene (see NOTES.md), it isn't.
+- They don't say which scene is chosen among those that may be sent, how other ties between dates are
+  broken, or which line gets a scene first.
 
 ### Checked by the database
 
