@@ -67,3 +67,80 @@ README.md or NOTES.md allows each of these. I saw each happen, and each could hu
   complaints and a close during a long correction. None put a line in `failed_lines`.
 
 I didn't try the passing of midnight or the end of an exclusive period, or a database outage.
+
+## 2027-01-08, a second review, at 2d59adf
+
+Two more bugs. I looked where the review above didn't, and didn't try its findings again. I found no
+wrong delivery, bill or credit, and no lost data. Times are from the built server on four cores, with
+the development Postgres. Midnight and the end of an exclusive period were tried in tests that I didn't
+commit, which run the same server and a database on a simulated clock.
+
+### Bug 1: one customer's blocked lines add four minutes to every run, at no cost to them
+
+**Input.** Register 365 scenes, one for each of the last 365 days. Scene `n` has the 2,500 tiles from
+`0,0` to `49,49` and the tile `n,100`, all at cloud 5 and sharpness 80. Bo orders those 365 extra tiles,
+and a run sends them, so none of the scenes can be sold exclusively. Ann then places five orders of 20
+lines, each line having the 2,500 tiles and `exclusive_days` 1. Cy orders the one tile `0,0`. Start a
+run. All lines run from 400 days ago to 10 days ahead, with `max_cloud` 20 and `min_sharpness` 50.
+
+**Right answer.** Cy gets the tile, Ann gets nothing, and the run ends in seconds. Ann is within every
+limit, and there isn't one scene that she may be sent.
+
+**What it did.** It sent the right tile, but took 254 s. A later run, with no new scene and just another
+one-tile order, took 220 s. With 20 of Ann's lines it took 45 s. Before she ordered, and after she
+canceled, it took 0.2 s or less. Exclusive lines go first, so every ordinary line waits that long each
+night. Ann is billed nothing, and only she can cancel her lines.
+
+NOTES.md once asked about a smaller cost of this kind, about 100 s (c8b9883). That question was removed
+in 241b0da, and neither NOTES.md nor README.md gives the cost now.
+
+### Bug 2: the list of gaps silently loses lines if it's read across midnight
+
+**Input.** On 2027-03-01, Ann orders 60 one-tile lines that end on 2027-03-31, at 100 cents a tile.
+There's no scene and no run. At 23:59:55 UTC, `GET /gaps` gives 50 lines and a `next`. Ten seconds
+later, send `GET /gaps?after=` with that `next`.
+
+**Right answer.** The other 10 lines, or a refusal that tells the operator to start again. Nothing was
+written meanwhile, and the same 60 lines are gaps on both days, in the same order. SPEC.md asks for a
+list of what needs another pass, its operators work at night, and README.md says to follow `next`.
+
+**What it did.** 200 with `{"items":[]}`, so the list looks complete while 10 lines are left off it. The
+same request gave those 10 just before midnight, and starting again after midnight finds them. It also
+happened with 60 lines of different values.
+
+### For the owner to decide
+
+README.md or NOTES.md allows each of these. I saw each happen, and each could hurt a user.
+
+1. **One early tile can keep a line from all the rest.** A line has 2,500 tiles and `max_spread_days` 2,
+   and is sent one tile from 10 days ago. Yesterday's scene is clear on the other 2,499, and cloudy on
+   that one. A run sends nothing, and the customer can't give the one tile back. Should they be able to?
+2. **One exclusive tile takes a scene from an older, larger order.** Bo orders 2,500 tiles, worth 250,000
+   cents. Ann then orders one of them with `exclusive_days` 30. The next scene is clear on them all. She
+   pays 400 cents, and Bo is barred from it for 30 days. Should the price go by what's reserved?
+3. **An operator can uphold their own complaint.** One ordered four tiles, was sent them, complained,
+   upheld that and closed the line, which left `due_cents` 0. The pictures were then withdrawn from
+   everyone. A complaint doesn't show who decided it. Should someone else have to?
+4. **A disputed picture goes on being sold, and its other buyers aren't told that it's withdrawn.** While
+   Ann's complaint was pending, Cy was billed 100 cents for the same picture. Once it was upheld, Ann got
+   a replacement. Cy's tile still showed the withdrawn picture as `delivered`, with no sign of a fault.
+
+### What else I tried
+
+- Database outages during a run of 200 lines: connections dropped for 3 to 30 s, silent for 8 and 45 s,
+  and lost replies to commits. Each run finished within 17 s of the outage's end, with the right bills,
+  no failed line and no exclusive scene sent to anyone else. `/healthz` stayed 200 during the outages.
+- Orders, complaints, decisions and closes whose commits lost their replies, retried with their keys.
+  The bill and the credits came out right.
+- A run across midnight, whose two days' bills added up, and runs just before and after the end of an
+  exclusive period.
+- Upgrading from the build at ea6b338, killed partway through a run. The new build finished the run,
+  repeated a stored reply, and corrected, closed and credited the old rows rightly.
+- Replaced tokens, the admin's routes as other roles, misspelled, repeated and mistyped terms, the largest
+  bodies when indented, and full pages of the largest complaints, credit notes and gaps.
+- 16 of the largest scenes at once, and 30 orders, corrections, complaints or decisions at once. None was
+  refused. 2,500 one-tile complaints on a closed line were each credited once.
+- Fifty nights of mixed orders, where the runs that I timed took up to 14 s, and a small database's first
+  large order.
+- Selling one scene 14,000 times. A run of 2,000 one-tile lines slowed from 31 s to 104 s as those sales
+  piled up, while another trial shared the machine.
