@@ -78,3 +78,20 @@ test "a scene that's registered during a run goes to an exclusive line first" {
     expect held(exclusive) == "2" and held(ordinary) == "1 -"
   })
 }
+
+// slow/barred_ordinary.py has this at full size, up to the end of the period.
+test "lines that were barred from every scene are filled once the period ends" {
+  with_server(() => {
+    (ann, bo) = (sign_up("ann"), sign_up("bo"))
+    for n in 0..3 { add_scene(helpers.day(-n), [1, 2, 100 + n]) }
+    _ = order_line(bo, [100, 101, 102], Wanted { exclusive_days: 1 })
+    helpers.run()
+    expect ann.post("/orders", helpers.order_body("farm", [1, 2], line_count: 20)).status() == 201
+    helpers.run()
+    expect charges(ann).is_empty()
+
+    helpers.pass_days(1)
+    helpers.run()
+    for line in 2..22 { expect held(line) == "1 1" }
+  })
+}

@@ -64,6 +64,10 @@ def square(side):
     return [f"{999_999_999 - x},{999_999_999 - y}" for x in range(side) for y in range(side)]
 
 
+def corner(side):
+    return [f"{x},{y}" for x in range(side) for y in range(side)]
+
+
 def sign_up(name):
     account = call("POST", "/accounts", {"name": name, "role": "customer"})
     return call("POST", f"/accounts/{account['id']}/token")["token"]
