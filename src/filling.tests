@@ -132,3 +132,81 @@ test "a replacement doesn't wait for a corrected scene that's of other tiles or 
     expect held(line) == "2"
   })
 }
+
+// What became of a scene before a line was ordered, and which of Ann's lines may be sent it.
+table Fate            | suits_ordinary: Bool | suits_exclusive: Bool {
+  unsold              | true                 | true
+  too_old             | false                | false
+  too_new             | false                | false
+  cloudy              | false                | false
+  blurred             | false                | false
+  withdrawn           | false                | false
+  sold_to_bo          | true                 | false
+  reserved_by_bo      | false                | false
+  once_reserved_by_bo | true                 | false
+  sold_to_ann         | true                 | true
+  reserved_by_ann     | true                 | true
+}
+
+// Registers a scene of tile 1, and orders its other tile if it's to be sold.
+fn add_fated_scene(id: Int, fate: Fate, ann: scenarios.TestClient, bo: scenarios.TestClient) {
+  offset = match fate {
+    :too_old => -21
+    :too_new => -9
+    else => [-20, -10, -15, -20, -10][id - 1]
+  }
+
+  cloud = if fate == :cloudy { 21 } else { 20 }
+  add_scene(day(offset), [1, 100 + id], cloud, if fate == :blurred { 49 } else { 50 })
+  match fate {
+    :withdrawn => helpers.send_sql("update picture set is_withdrawn = true where scene_id = {id}")
+    :sold_to_bo => _ = order_line(bo, [100 + id])
+    :reserved_by_bo => _ = order_line(bo, [100 + id], Wanted { exclusive_days: 2 })
+    :once_reserved_by_bo => _ = order_line(bo, [100 + id], Wanted { exclusive_days: 1 })
+    :sold_to_ann => _ = order_line(ann, [100 + id])
+    :reserved_by_ann => _ = order_line(ann, [100 + id], Wanted { exclusive_days: 2 })
+    else => {}
+  }
+}
+
+// Returns the scenes whose pictures are loaded for the line's first tile.
+fn loaded_scenes(line: Int) -> List<Int>? {
+  archive = begin()
+  with db.Pool = db.new_pool(), db.Db = test_db.of_scene() {
+    found = try db.snapshot(tx => survey(edit tx, line, archive))
+    found.slots[0].pictures.map(picture => picture.scene_id).sorted()
+  }
+}
+
+fn expect_only_usable_scenes_loaded(fates: [Fate]) {
+  with_server(() => {
+    (ann, bo) = (sign_up("ann"), sign_up("bo"))
+    for i, fate in fates { add_fated_scene(i + 1, fate, ann, bo) }
+    helpers.run()
+    helpers.pass_days(1)
+
+    for exclusive_days in [0, 1] {
+      line = order_line(ann, [1], Wanted { ..past_dates(), exclusive_days })
+      usable = List.filled_by(fates.size, i => i + 1).filter(id => {
+        if exclusive_days > 0 {
+          fates[id - 1].suits_exclusive
+        } else {
+          fates[id - 1].suits_ordinary
+        }
+      })
+
+      expect loaded_scenes(line) == if usable.is_empty() { none } else { some(usable) }
+    }
+  })
+}
+
+// Whatever else it loads, it loads again every night.
+test "a line's turn loads just the pictures that it may be sent" (fates: [Fate; 5]) {
+  set_time_limit(5m)
+  expect_only_usable_scenes_loaded(fates)
+}
+
+test "a line's turn loads nothing if its only picture can't be sent, whatever the reason" {
+  set_time_limit(5m)
+  expect_only_usable_scenes_loaded([each(Fate.all)])
+}
