@@ -181,6 +181,8 @@ doesn't check that a retake was needed.
   model judges each run, and gives the terms, tiles, credit notes, bills and gaps that the server has
   to show. This is what covers loading, saving, prices and which corrections are refused.
 - **The choice of scenes** and of dates, each against a slow model (src/planner.tests).
+- **That a line's turn loads just the pictures that it may be sent** (src/filling.tests), so a line
+  that's barred from every scene costs a run almost nothing.
 - **That a plan is made again** if a complaint on a line with a spread is upheld before it's saved,
   so that the replacement still comes first (7, src/complaints.tests). So it is if such a line is
   relaxed while it waits for a replacement (src/relaxing.tests).
@@ -197,8 +199,8 @@ doesn't check that a retake was needed.
   lines that fail; and that a line is closed and credited together, whatever fails.
 - test/largest.py sends the largest allowed requests to the built server. test/closing.py closes the
   largest line during a run, and test/correcting.py corrects the largest scene during one.
-- The scripts in slow/ try years of scenes, other writers during a run, and a backlog of open lines.
-  They aren't in the gate, so run them after a change to how lines are filled. Each needs an empty
-  database in `DATABASE_URL`:
+- The scripts in slow/ try years of scenes, other writers during a run, and backlogs of lines that
+  can't be filled or are barred from every scene. They aren't in the gate, so run them after a change
+  to how lines are filled. Each needs an empty database in `DATABASE_URL`:
 
       PROGRAM=tmp/main PORT=8080 URL=http://127.0.0.1:8080 slow/busy.py

@@ -153,7 +153,7 @@ test "a replacement comes before new ground even if it needs a retake" {
 }
 
 test "when a decision races a run, nobody is sent the picture after it's upheld" {
-  delay = 20ms * each(0..=13)
+  delay = 20ms * each(0..=16)
   with_server(() => {
     ann = served_customer()
     _ = helpers.complain(ann, 1, 1, [2])
@@ -170,7 +170,7 @@ test "when a decision races a run, nobody is sent the picture after it's upheld"
 }
 
 test "if a picture is withdrawn while a line is planned, the same run sends another" {
-  delay = 10ms * each(0..=25)
+  delay = 10ms * each(0..=30)
   with_server(() => {
     _ = helpers.complain(served_customer(), 1, 1, [2])
     add_scene("2027-02-10", [2])
@@ -185,7 +185,7 @@ test "if a picture is withdrawn while a line is planned, the same run sends anot
 }
 
 test "if a tile is reopened while its line is planned, its replacement still comes first" {
-  delay = 10ms * each(0..=25)
+  delay = 10ms * each(0..=30)
   with_server(() => {
     ann = complaining_customer([1, 2], sent: [1])
     add_scene(ten_days_ago, [2])

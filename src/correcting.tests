@@ -211,7 +211,7 @@ test "a closed line stands in a correction's way, but not with pictures that it 
 }
 
 test "once a scene is corrected, a run that's under way sends nothing under its old date" {
-  delay = 20ms * each(0..=20)
+  delay = 20ms * each(0..=25)
   with_server(() => {
     ann = sign_up("ann")
     lines = [order_line(ann, [1]), order_line(ann, [1])]
@@ -231,7 +231,7 @@ test "once a scene is corrected, a run that's under way sends nothing under its 
 }
 
 test "of a delivery and a correction that would put it outside its line's dates, only one is made" {
-  delay = 10ms * each(0..=25)
+  delay = 10ms * each(0..=30)
   with_server(() => {
     line = order_line(sign_up("ann"), [1], past_dates())
     add_scene(day(-15), [1])

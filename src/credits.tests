@@ -128,7 +128,7 @@ test "a canceled line is credited once it's closed, even at a price of nothing" 
 }
 
 test "when closes race a run, each tile is either replaced or credited once" {
-  delay = 10ms * each(0..=25)
+  delay = 10ms * each(0..=30)
   with_server(() => {
     ann = sign_up("ann")
     line = order_line(ann, [1, 2, 3], Wanted { max_spread_days: 1 })

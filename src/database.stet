@@ -455,5 +455,15 @@ pub Migrations is db.Schema {
         create index corrected_scene on scene (id) where corrections > 0
         """,
     ),
+
+    // These find the scenes that are in an exclusive period, without reading every other sale.
+    db.step(
+      "index_note_by_period",
+      "create index concurrently if not exists note_by_period on note (exclusive_until) where exclusive_until is not null",
+    ),
+    db.step(
+      "index_sale_by_note",
+      "create index concurrently if not exists sale_by_note on sale (note_id)",
+    ),
   ]
 }

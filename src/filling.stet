@@ -90,27 +90,70 @@ fn between_corrections(change: marks.Change<Tx>) {
   }
 }
 
-// Returns none if there's no picture for any missing tile.
+// Returns none if the line can't be sent a picture of any missing tile.
 fn survey(edit tx: Tx, line_id: Int, archive: Archive) -> Situation? {
-  _ = try tx.one<Int>(
-    "select line_id from {candidates()} candidate where line_id = {line_id} and is_open limit 1"
-  )
-
+  usable = try usable_candidates(edit tx, line_id)
   var stock = Stock {}
   outdated = archive.outdated(edit tx)
   tiles = tx.all<Tile>("select tile from {access.for_run().slots} where line_id = {line_id}")
 
   // A tile can have thousands of pictures, and requests wait while a statement's rows are read.
   for few in tiles.chunks(50) {
-    for found in tx.all<TilePicture>(
-      "select * from {candidates()} candidate where line_id = {line_id} and tile = any({few})"
-    ) {
+    for found in tx.all<TilePicture>("select * from {usable} candidate where tile = any({few})") {
       scene_id = found.picture.scene_id
       if archive.corrections.has(scene_id) and not outdated.has(scene_id) { stock.add(found) }
     }
   }
 
   load(edit tx, line_id, stock)
+}
+
+// Looking up each tile in this many scenes is quicker than passing over a year's pictures of it.
+const few_scenes = 20
+
+// The line's candidates, without the scenes that it's barred from. Returns none if that leaves no
+// picture of a missing tile.
+fn usable_candidates(edit tx: Tx, line_id: Int) -> sql.Rows<Candidate>? {
+  suitable = candidates().where("line_id = {line_id}")
+  if not fills_a_tile(edit tx, suitable) { return none }
+
+  line = load_line(edit tx, line_id)
+  all = access.for_run()
+  scenes = all.scenes.where("taken_on between {line.terms.first_day} and {line.terms.last_day}")
+  barred = find_barred(edit tx, line, scenes)
+  if barred.is_empty() { return suitable }
+
+  left = tx.all<Int>(
+    "select id from {scenes} where id not in (select unnest({barred}::int8[])) limit {few_scenes + 1}"
+  )
+  usable = if left.size <= few_scenes {
+    suitable.where("scene_id = any({left})")
+  } else {
+    suitable.where("scene_id not in (select unnest({barred}::int8[]))")
+  }
+
+  if fills_a_tile(edit tx, usable) { usable } else { none }
+}
+
+fn fills_a_tile(edit tx: Tx, rows: sql.Rows<Candidate>) -> Bool {
+  tx.one<Int>("select line_id from {rows} candidate where is_open limit 1") is not none
+}
+
+// Like `rights.barred_scenes`, without loading the sales. It's only to save work, since the planner
+// applies that rule itself.
+fn find_barred(edit tx: Tx, line: planner.Line, scenes: access.All<access.Scenes>) -> List<Int> {
+  all = access.for_run()
+  is_in_the_way: sql.Fragment<Sale> = if line.terms.is_exclusive() {
+    "true"
+  } else {
+    "note.exclusive_until > now()"
+  }
+
+  tx.all<Int>("""
+    select id from {scenes} where exists (
+      select 1 from {all.sales} sale join {all.notes} note on note.id = sale.note_id
+      where sale.scene_id = scene.id and note.customer_id <> {line.customer_id} and {is_in_the_way})
+    """)
 }
 
 // Plans again with just the proposed pictures, which is quick. So the planner's claims hold of the
@@ -208,10 +251,12 @@ fn Situation.owed(self) -> Owed? {
   if tiles.is_empty() { none } else { Owed { tiles, terms: @line.terms } }
 }
 
+fn load_line(edit tx: Tx, line_id: Int) -> planner.Line {
+  row.required(tx.one<planner.Line>("select * from {access.for_run().lines} where id = {line_id}"))
+}
+
 fn load(edit tx: Tx, line_id: Int, take stock: Stock) -> Situation {
-  line = row.required(
-    tx.one<planner.Line>("select * from {access.for_run().lines} where id = {line_id}")
-  )
+  line = load_line(edit tx, line_id)
   sales = load_sales(edit tx, stock.scene_ids)
 
   // All copies of the server go by the database's clock.

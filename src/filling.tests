@@ -178,10 +178,15 @@ fn loaded_scenes(line: Int) -> List<Int>? {
   }
 }
 
-fn expect_only_usable_scenes_loaded(fates: [Fate]) {
+// The search goes another way if there are many scenes that the line isn't barred from.
+fn expect_only_usable_scenes_loaded(fates: [Fate], has_many_others: Bool) {
   with_server(() => {
     (ann, bo) = (sign_up("ann"), sign_up("bo"))
     for i, fate in fates { add_fated_scene(i + 1, fate, ann, bo) }
+    if has_many_others {
+      for _ in 0..=few_scenes { add_scene(day(-15), [2]) }
+    }
+
     helpers.run()
     helpers.pass_days(1)
 
@@ -201,12 +206,15 @@ fn expect_only_usable_scenes_loaded(fates: [Fate]) {
 }
 
 // Whatever else it loads, it loads again every night.
-test "a line's turn loads just the pictures that it may be sent" (fates: [Fate; 5]) {
+test "a line's turn loads just the pictures that it may be sent" (
+  fates: [Fate; 5],
+  has_many_others: Bool,
+) {
   set_time_limit(5m)
-  expect_only_usable_scenes_loaded(fates)
+  expect_only_usable_scenes_loaded(fates, has_many_others)
 }
 
 test "a line's turn loads nothing if its only picture can't be sent, whatever the reason" {
   set_time_limit(5m)
-  expect_only_usable_scenes_loaded([each(Fate.all)])
+  expect_only_usable_scenes_loaded([each(Fate.all)], each(false, true))
 }

@@ -134,7 +134,7 @@ test "when a line is relaxed several ways at once, none of them is lost" {
 }
 
 test "if a line is relaxed while it's planned, its replacement still comes first" {
-  delay = 10ms * each(0..=25)
+  delay = 10ms * each(0..=30)
   with_server(() => {
     ann = sign_up("ann")
     line = order_line(ann, [1, 2], Wanted { ..past_dates(), max_spread_days: 1 })

@@ -63,7 +63,7 @@ test "when customers race for a scene, only one gets it" {
 }
 
 test "a scene that's registered during a run goes to an exclusive line first" {
-  delay = 10ms * each(0..=25)
+  delay = 10ms * each(0..=30)
   with_server(() => {
     (ann, bo) = (sign_up("ann"), sign_up("bo"))
     exclusive = order_line(ann, [2], Wanted { exclusive_days: 3 })
