@@ -3,12 +3,14 @@
 import json { Json }
 import keys { FakeKeys }
 import sql
+import tasks
 import time
 import server/db { Schema }
 import server/scenarios { Reply, TestClient, as_user, becomes_true, kill, start, wait }
 import server/test_db
 import ./database
 import ./main as server
+import ./scenes
 
 const admin_token: Str = "the admin's token for tests"
 
@@ -121,6 +123,36 @@ pub fn await_run(id: Int) {
 }
 
 pub fn run() { await_run(admin().post("/runs", "").int_at("id")) }
+
+// Starts a run, and has `change` correct a scene between the run's first plan and the saving of it.
+// Returns the run's `failed_lines`.
+pub fn run_during(change: concurrent fn()) -> List<Int> {
+  until = Clock.now() + 2s
+  (_, _, path) = tasks.all(
+    () => hold_off_corrections(until),
+    () => {
+      wait(200ms)
+      change()
+    },
+    () => {
+      wait(400ms)  // The change is queued by now, so the run gives way to it.
+      "/runs/{admin().post("/runs", "").int_at("id")}"
+    },
+  )
+
+  // That's too soon for a line to have used up its tries.
+  expect becomes_true(5s, () => admin().get(path).contains("finished_at"))
+  json.decode<List<Int>>(admin().get(path).json_at("failed_lines"))
+}
+
+fn hold_off_corrections(until: Moment) {
+  with db.Pool = db.new_pool(), db.Db = test_db.of_scene() {
+    db.transaction(tx => {
+      expect scenes.hold_off_corrections(edit tx)
+      while Clock.now() < until { _ = tx.one<Int>("select 1") }
+    })
+  }
+}
 
 // Returns the scene that the line holds for each tile, as in "1 - 2".
 pub fn held(line: Int) -> Text {
