@@ -1,5 +1,6 @@
 // When a line that's owed a replacement waits for a scene that's corrected during a run.
 import keys
+import random
 import server/scenarios { TestClient }
 import ./helpers {
   Wanted, add_scene, admin, charges, complain, correct, day, held, order_line, run_during,
@@ -108,5 +109,36 @@ test "a line is listed if its only replacement is in the corrected scene" {
     expect run_with_correction(2, -12, is_mid_plan: false) == [2] and held(2) == "-"
     helpers.run()
     expect held(2) == "2"
+  })
+}
+
+// This knows nothing of which pictures may be sent. It goes by what the next run does.
+test "a line waits, and is listed, just when the next run will send it the corrected scene" (
+  seed: u64,
+) {
+  set_time_limit(5m)
+  var rng = random.new(seed)
+  sent = [1] + rng.sample([2, 3], rng.between(0, 2))
+  (corrected, is_mid_plan) = (rng.between(2, 4), rng.chance(0.5))
+  with_server(() => {
+    _ = owed_customer([1, 2, 3], sent)
+    flaws = List.filled_by(3, _ => if rng.chance(0.7) { :sound } else { Flaw.all[rng.below(5)] })
+    offsets = rng.sample([-19, -18, -17, -16, -14, -13, -12, -11], 4)
+    for i, flaw in flaws.sorted_by(flaw => flaw != :had_by_another) {
+      add_flawed_scene(2 + i, offsets[i], rng.sample([1, 2, 3], rng.between(1, 3)), flaw)
+    }
+
+    before = held(2)
+    listed = run_with_correction(corrected, offsets[3], is_mid_plan)
+    first = held(2)
+    helpers.run()
+    second = held(2)
+    expect not first.contains("{corrected}")
+    if not listed.is_empty() {
+      expect listed == [2] and first == before and second.contains("{corrected}")
+    } else if first != before or not is_mid_plan {
+      // With nothing to save, her turn would have been over before the correction.
+      expect second == first
+    }
   })
 }
