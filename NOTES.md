@@ -22,6 +22,7 @@
 11. Once I've corrected a scene, nothing more is sent under its old date, even by a run that's under
     way.
 12. Correcting a scene never changes a bill that I already have.
+13. A correction never holds my line back for a picture that I couldn't be sent.
 
 ## Other rules
 - Nothing is delivered until an operator starts a run. It fills exclusive lines and then the rest,
@@ -71,9 +72,10 @@
   still to come choose among the others. If a line's plan already uses it, the line is planned again,
   which uses one of its tries.
 - A run saves nothing while any scene is being corrected. That wait uses none of a line's tries.
-- A line with a spread that's waiting for a replacement waits for the next run too, if such a scene
-  has one of its tiles within its dates (7). It isn't listed in `failed_lines`, and ordinary lines
-  don't wait for it.
+- A line with a spread that's waiting for a replacement is planned with such a scene too (7). If the
+  plan uses it, the line is sent nothing and is listed in `failed_lines` at once. Ordinary lines don't
+  wait for it. If a correction gives it another suitable picture before its plan is saved, it's
+  planned again, which uses none of its tries.
 - An order's reference is unique for its customer.
 - A complaint is about pictures that the line holds, and a picture has one pending at a time.
   Complaints have no other limit. A decision is final, but a dismissed complaint can be made again.

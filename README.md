@@ -66,7 +66,11 @@ new date. Delivery notes and bills stay as they were. A future date gets 400 `fu
 If a line holds one of its pictures, and the new date is outside that line's dates or its spread, the
 correction gets 409 `outside_terms` and nothing changes. The message names the oldest such line.
 
-It takes about a second for each 40,000 delivered tiles that hold the scene. One that takes over 2 s
+A run that's under way sends nothing more from the scene. If a line with a spread is owed a
+replacement, and would have been sent the scene, it's sent nothing and is listed in `failed_lines`.
+Start another run to fill it.
+
+A correction takes about a second for each 40,000 delivered tiles that hold the scene. One that takes over 2 s
 can get 503 if customers keep ordering meanwhile, and is safe to send again.
 
 ## The API
@@ -143,10 +147,10 @@ Two more things are proved:
 **Where the proofs stop.**
 - They're about the plan, and not about what a run sends. Finding the pictures and their earlier sales,
   and saving the plan, aren't proved. Nor is any route, including correcting a scene's date.
-- "No tile missing" and "the best dates" go by the pictures that `plan` is given. A run leaves out
-  scenes that were registered or corrected after it began.
-- A run may send a line nothing, even though it could be filled. If the line keeps failing or takes too
-  long, it's listed in `failed_lines`. If it's held back for a corrected scene (see NOTES.md), it isn't.
+- "No tile missing" and "the best dates" go by the pictures that `plan` is given. A run sends nothing
+  from scenes that were registered or corrected after it began.
+- A run may send a line nothing, even though it could be filled. If the line keeps failing, takes too
+  long or is held back for a corrected scene, it's listed in `failed_lines`.
 - They don't say which scene is chosen among those that may be sent, how other ties between dates are
   broken, or which line gets a scene first.
 
@@ -186,8 +190,9 @@ doesn't check that a retake was needed.
 - **That a plan is made again** if a complaint on a line with a spread is upheld before it's saved,
   so that the replacement still comes first (7, src/complaints.tests). So it is if such a line is
   relaxed while it waits for a replacement (src/relaxing.tests).
-- **That a scene which is corrected during a run waits for the next,** along with any line with a
-  spread that it might give a replacement (7, src/filling.tests).
+- **That a scene which is corrected during a run waits for the next** (src/filling.tests), and that a
+  line waits with it, and is listed, just when it would be sent that scene (7 and 13,
+  src/waiting.tests).
 - **The limit on wanted tiles (8),** at its real size and with orders sent at once (src/orders.tests
   and test/wanted_limit.py). Each order counts them in its own transaction. The database has no rule
   for it.

@@ -44,12 +44,18 @@ pub data Archive { corrections: Map<Int, Int> }
 
 data SceneRow is Row { id: Int, corrections: Int }
 
-// Returns those of its scenes that have been corrected since.
-fn Archive.outdated(self, edit tx: Tx) -> Set<Int> {
+fn Archive.of(scenes: [SceneRow]) -> Archive {
+  Archive { corrections: Map.of(scenes, scene => (scene.id, scene.corrections)) }
+}
+
+fn Archive.has(self, scene_id: Int) -> Bool { @corrections.has(scene_id) }
+
+// Returns those of its scenes that have been corrected since, as they are now.
+fn Archive.outdated(self, edit tx: Tx) -> Archive {
   corrected = tx.all<SceneRow>("select * from {access.for_run().scenes} where corrections > 0")
-  changed =
+  Archive.of(
     corrected.filter(scene => @corrections.get(scene.id) is some(n) and n != scene.corrections)
-  Set.of(changed.map(scene => scene.id))
+  )
 }
 
 // Its lines are those with a tile missing, in the order in which to fill them. Exclusive lines go
@@ -61,51 +67,68 @@ pub fn agenda(edit tx: Tx) -> Agenda {
     where exists (select 1 from {all.slots} slot where slot.line_id = line.id and slot.is_open)
     order by exclusive_days > 0 desc, id
     """)
-  rows = tx.all<SceneRow>("select id, corrections from {all.scenes}")
-  corrections = Map.of(rows, scene => (scene.id, scene.corrections))
-  Agenda { line_ids, archive: Archive { corrections } }
+  scenes = tx.all<SceneRow>("select id, corrections from {all.scenes}")
+  Agenda { line_ids, archive: Archive.of(scenes) }
 }
 
+// A line is held back if it should be sent a scene that has to wait for the next run.
+pub type Turn = done | held_back
+
 // Does nothing if those scenes have nothing new to deliver, so it's safe to repeat.
-pub fn fill_line(run_id: Int, line_id: Int, archive: Archive) {
-  found = db.snapshot(tx => survey(edit tx, line_id, archive)) else return
-  owed = found.owed()
-  proposal = cores.compute(() => found.plan()) else fail error.unavailable("the run was canceled")
-  if not proposal.is_empty() {
-    between_corrections(tx => confirm(edit tx, run_id, line_id, archive, proposal, owed))
+pub fn fill_line(run_id: Int, line_id: Int, archive: Archive) -> Turn {
+  loop {
+    found = db.snapshot(tx => survey(edit tx, line_id, archive)) else return :done
+    proposal = cores.compute(() => found.situation.plan())
+      else fail error.unavailable("the run was canceled")
+    if proposal.is_empty() { return :done }
+    if found.holds_back(proposal) { return :held_back }
+    if between_corrections(tx => confirm(edit tx, run_id, line_id, archive, found, proposal)) {
+      return :done
+    }
   }
 }
 
 // Runs a transaction once no scene is being corrected. The wait uses none of the line's tries.
-fn between_corrections(change: marks.Change<Tx>) {
+fn between_corrections(change: marks.Change<Tx, Bool>) -> Bool {
   loop {
-    is_done = db.transaction(tx => {
-      if not scenes.hold_off_corrections(edit tx) { return false }
-      change(edit tx)
-      true
+    outcome = db.transaction(tx => {
+      if scenes.hold_off_corrections(edit tx) { some(change(edit tx)) } else { none }
     })
 
-    if is_done { return }
+    if outcome is some(answer) { return answer }
     if tasks.sleep(100ms) is not :woke { fail error.unavailable("the run was canceled") }
   }
 }
 
+// What a line is planned from. `corrected` has the scenes that had been corrected during the run.
+data Survey { situation: Situation, corrected: Archive }
+
+fn Survey.holds_back(self, proposal: [Delivery]) -> Bool {
+  proposal.any(sent => @corrected.has(sent.picture.scene_id))
+}
+
 // Returns none if the line can't be sent a picture of any missing tile.
-fn survey(edit tx: Tx, line_id: Int, archive: Archive) -> Situation? {
+fn survey(edit tx: Tx, line_id: Int, archive: Archive) -> Survey? {
   usable = try usable_candidates(edit tx, line_id)
   var stock = Stock {}
-  outdated = archive.outdated(edit tx)
+  corrected = archive.outdated(edit tx)
   tiles = tx.all<Tile>("select tile from {access.for_run().slots} where line_id = {line_id}")
 
   // A tile can have thousands of pictures, and requests wait while a statement's rows are read.
   for few in tiles.chunks(50) {
     for found in tx.all<TilePicture>("select * from {usable} candidate where tile = any({few})") {
-      scene_id = found.picture.scene_id
-      if archive.corrections.has(scene_id) and not outdated.has(scene_id) { stock.add(found) }
+      if archive.has(found.picture.scene_id) { stock.add(found) }
     }
   }
 
-  load(edit tx, line_id, stock)
+  var situation = load(edit tx, line_id, stock)
+  if not situation.may_wait() {
+    for edit slot in situation.slots {
+      slot.pictures.retain(picture => not corrected.has(picture.scene_id))
+    }
+  }
+
+  Survey { situation, corrected }
 }
 
 // Looking up each tile in this many scenes is quicker than passing over a year's pictures of it.
@@ -157,20 +180,22 @@ fn find_barred(edit tx: Tx, line: planner.Line, scenes: access.All<access.Scenes
 }
 
 // Plans again with just the proposed pictures, which is quick. So the planner's claims hold of the
-// rows as they are in this transaction, whatever has happened since the survey. `owed` is what
-// the line was waiting for then.
+// rows as they are in this transaction, whatever has happened since the survey. Returns false if a
+// correction calls for another survey, which uses none of the line's tries.
 fn confirm(
   edit tx: Tx,
   run_id: Int,
   line_id: Int,
   archive: Archive,
+  surveyed: Survey,
   proposal: [Delivery],
-  owed: Owed?,
-) {
+) -> Bool {
   all = access.for_run()
 
   // A line that has been closed since needs nothing, so that mustn't count as a failed try.
-  if row.required(tx.one<Bool>("select is_closed from {all.lines} where id = {line_id}")) { return }
+  if row.required(tx.one<Bool>("select is_closed from {all.lines} where id = {line_id}")) {
+    return true
+  }
 
   var stock = Stock {}
   for found in tx.all<TilePicture>("""
@@ -183,12 +208,13 @@ fn confirm(
   }
 
   current = load(edit tx, line_id, stock)
-  if waits_for_next_run(edit tx, current, archive) { return }
+  if current.may_wait() and has_new_choices(edit tx, current, archive, surveyed) { return false }
   deliveries = current.plan()
 
   // If a tile has been reopened since, or the terms relaxed, other dates may now have more
   // replacements. Their pictures aren't loaded here.
-  may_prefer_other_dates = current.line.terms.max_spread_days is not none and current.owed() != owed
+  may_prefer_other_dates =
+    current.line.terms.max_spread_days is not none and current.owed() != surveyed.situation.owed()
   if deliveries != proposal or may_prefer_other_dates {
     fail error.unavailable("the line changed while it was planned")
   }
@@ -201,24 +227,28 @@ fn confirm(
     returning id
     """))
   save_deliveries(edit tx, note_id, line_id, deliveries)
+  true
 }
 
-// A corrected scene was left out of the plan. If other dates might have more replacements with it,
-// the line waits as well, and isn't billed for new ground in their place.
-fn waits_for_next_run(edit tx: Tx, current: Situation, archive: Archive) -> Bool {
-  terms = current.line.terms
-  if terms.max_spread_days is none or current.owed() is none { return false }
+// Whether a scene that's been corrected since the survey has a picture that's worth planning with.
+fn has_new_choices(edit tx: Tx, current: Situation, archive: Archive, surveyed: Survey) -> Bool {
+  moved = archive.outdated(edit tx).corrections.filter_map((id, count) => {
+    if surveyed.corrected.corrections.get(id) == count { none } else { some(id) }
+  })
 
-  outdated = archive.outdated(edit tx)
-  if outdated.is_empty() { return false }
+  if moved.is_empty() { return false }
 
-  relevant = tx.one<Int>("""
-    select scene_id from {access.for_run().pictures}
-    where scene_id = any({outdated.keys()}) and tile = any({current.slots.map(slot => slot.tile)})
+  (all, terms) = (access.for_run(), current.line.terms)
+  barred = find_barred(edit tx, current.line, all.scenes.where("id = any({moved})"))
+  suitable = tx.one<Int>("""
+    select scene_id from {all.pictures}
+    where scene_id = any({moved.filter(id => not barred.has(id))})
+      and tile = any({current.slots.map(slot => slot.tile)}) and not is_withdrawn
       and taken_on between {terms.first_day} and {terms.last_day}
+      and cloud <= {terms.max_cloud} and sharpness >= {terms.min_sharpness}
     limit 1
     """)
-  relevant is not none
+  suitable is not none
 }
 
 // The pictures to choose from.
@@ -249,6 +279,12 @@ data Owed { tiles: List<Tile>, terms: Terms }
 fn Situation.owed(self) -> Owed? {
   tiles = @slots.filter_map(slot => if slot.state is :reopened { some(slot.tile) } else { none })
   if tiles.is_empty() { none } else { Owed { tiles, terms: @line.terms } }
+}
+
+// Most lines do without a scene that's corrected during the run. One with a spread that's owed a
+// replacement is planned with it, or it could be billed for new ground on other dates.
+fn Situation.may_wait(self) -> Bool {
+  @line.terms.max_spread_days is not none and @owed() is not none
 }
 
 fn load_line(edit tx: Tx, line_id: Int) -> planner.Line {

@@ -19,9 +19,9 @@ test "a try doesn't fail if its line is closed while it's planned" {
     with db.Pool = db.new_pool(), db.Db = test_db.of_scene() {
       archive = db.snapshot(tx => agenda(edit tx)).archive
       found = db.snapshot(tx => survey(edit tx, line, archive)) else panic("scene 1 would do")
-      proposal = found.plan()
+      proposal = found.situation.plan()
       expect proposal.size == 1 and helpers.close(ann, line).status() == 200
-      db.transaction(tx => confirm(edit tx, 1, line, archive, proposal, found.owed()))
+      expect db.transaction(tx => confirm(edit tx, 1, line, archive, found, proposal))
     }
 
     expect charges(ann).is_empty()
@@ -38,10 +38,10 @@ fn begin() -> Archive {
 fn take_turn(line: Int, archive: Archive, before_saving: fn()) {
   with db.Pool = db.new_pool(), db.Db = test_db.of_scene() {
     found = db.snapshot(tx => survey(edit tx, line, archive)) else return
-    proposal = found.plan()
+    proposal = found.situation.plan()
     before_saving()
-    if not proposal.is_empty() {
-      db.transaction(tx => confirm(edit tx, 1, line, archive, proposal, found.owed()))
+    if not proposal.is_empty() and not found.holds_back(proposal) {
+      _ = db.transaction(tx => confirm(edit tx, 1, line, archive, found, proposal))
     }
   }
 }
@@ -174,7 +174,7 @@ fn loaded_scenes(line: Int) -> List<Int>? {
   archive = begin()
   with db.Pool = db.new_pool(), db.Db = test_db.of_scene() {
     found = try db.snapshot(tx => survey(edit tx, line, archive))
-    found.slots[0].pictures.map(picture => picture.scene_id).sorted()
+    found.situation.slots[0].pictures.map(picture => picture.scene_id).sorted()
   }
 }
 

@@ -58,17 +58,23 @@ const line_limits = tasks.Limits { cpu: :total(1m), memory: 2 << 30 }
 
 fn work() { Queue {}.run(:exact, fill_lines, finish, run_options) }
 
-// Each line has a transaction of its own. Returns those that failed, so that one bad line doesn't
-// hold up the rest.
+// Each line has a transaction of its own. Returns those that failed or were held back, so that
+// one such line doesn't hold up the rest.
 fn fill_lines(_: Text, job: jobs.Job<Queued>) -> List<Int> {
   run_id = job.value.run_id
   agenda = db.snapshot(tx => filling.agenda(edit tx))
   var failed = List<Int>()
   for line_id in agenda.line_ids {
-    with_retries(() => filling.fill_line(run_id, line_id, agenda.archive)) catch e {
+    turn = with_retries(() => filling.fill_line(run_id, line_id, agenda.archive)) catch e {
       // A shutdown or an outage isn't the line's fault. The run will start again.
       if tasks.is_canceled() { fail error.unavailable("the run was interrupted") }
       Log.line("run {run_id} couldn't fill line {line_id}: {e}")
+      failed.push(line_id)
+      continue
+    }
+
+    if turn == :held_back {
+      Log.line("run {run_id} held line {line_id} back for a corrected scene")
       failed.push(line_id)
     }
   }
@@ -79,7 +85,7 @@ fn fill_lines(_: Text, job: jobs.Job<Queued>) -> List<Int> {
 // Together they outlast the job's lease, so an outage cancels the run before it fails a line.
 const retry_waits = [100ms, 1s, 5s, run_options.lease]
 
-fn with_retries(attempt: concurrent fn() fails error.Error) {
+fn with_retries(attempt: concurrent fn() -> filling.Turn fails error.Error) -> filling.Turn {
   for wait in retry_waits {
     return tasks.isolated(limits: line_limits, attempt) catch e {
       if tasks.sleep(wait) is :woke { continue }
