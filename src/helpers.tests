@@ -117,6 +117,8 @@ pub fn correct(scene: Int, taken_on: Str) -> Reply {
   admin().post("/scenes/{scene}/correct", json.object().put("taken_on", taken_on).finish())
 }
 
+pub fn withdraw(scene: Int) -> Reply { admin().post("/scenes/{scene}/withdraw", "") }
+
 pub fn await_run(id: Int) {
   expect becomes_true(30m, () => admin().get("/runs/{id}").contains("finished_at"))
   expect admin().get("/runs/{id}").int_at("failed_lines.size") == 0
@@ -124,8 +126,8 @@ pub fn await_run(id: Int) {
 
 pub fn run() { await_run(admin().post("/runs", "").int_at("id")) }
 
-// Starts a run, and has `change` correct a scene between the run's first plan and the saving of it.
-// Returns the run's `failed_lines`.
+// Starts a run, and has `change` correct or withdraw a scene between the run's first plan and the
+// saving of it. Returns the run's `failed_lines`.
 pub fn run_during(change: concurrent fn()) -> List<Int> {
   until = Clock.now() + 2s
   (_, _, path) = tasks.all(
