@@ -465,5 +465,12 @@ pub Migrations is db.Schema {
       "index_sale_by_note",
       "create index concurrently if not exists sale_by_note on sale (note_id)",
     ),
+
+    // `upheld_complaint_withdraws` only covers pictures that have had a complaint.
+    db_rules.on_update(
+      "withdrawal_is_final",
+      "picture",
+      "new.is_withdrawn or not old.is_withdrawn",
+    ),
   ]
 }

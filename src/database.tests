@@ -328,6 +328,15 @@ test "the database refuses to send a picture again once a complaint about it is 
   })
 }
 
+test "the database refuses to put a withdrawn scene back on sale" {
+  with_deliveries(() => {
+    add_scene("2027-02-11", [4])
+    send_sql("update picture set is_withdrawn = true where scene_id = 3")
+    expect refusal(delivery(Sent {})).contains("delivery_is_of_a_sound_picture")
+    expect refusal("update picture set is_withdrawn = false").contains("withdrawal_is_final")
+  })
+}
+
 test "the database refuses to undo a decision" {
   with_deliveries(() => {
     send_sql(complaint(2, 2, "3,0"))

@@ -92,13 +92,17 @@ fn World.add_scene(edit self) {
 
 data SceneView is Json { id: Int, taken_on: Date }
 
-fn World.correct(edit self) {
-  if @ledger.scenes.is_empty() { return }
+// Returns a scene's index, and often that of one which has been sent.
+fn World.draw_scene(edit self) -> Int? {
+  if @ledger.scenes.is_empty() { return none }
 
-  // Often one that has been sent.
   any_index = @rng.below(@ledger.scenes.size)
   sent = @ledger.scenes.find_where(scene => @ledger.notes.last()?.has_scene(scene.id) == true)
-  index = @pick([any_index, sent else any_index])
+  @pick([any_index, sent else any_index])
+}
+
+fn World.correct(edit self) {
+  index = @draw_scene() else return
   day = after(@ledger.scenes[index].taken_on, @pick([-3, -2, -1, -1, 0, 1, 1, 2]))
   reply = helpers.correct(@ledger.scenes[index].id, "{day}")
   if @ledger.correct(index, day) is some(code) {
@@ -110,6 +114,12 @@ fn World.correct(edit self) {
 
   expect items<SceneView>(admin().get("/scenes"))
     == @ledger.scenes.map(scene => SceneView { id: scene.id, taken_on: scene.taken_on })
+}
+
+fn World.withdraw(edit self) {
+  index = @draw_scene() else return
+  expect helpers.withdraw(@ledger.scenes[index].id).status() == 200
+  @ledger.scenes[index].is_withdrawn = true
 }
 
 data Listed is Json { id: Int }
@@ -276,6 +286,7 @@ table Step      | weight: F64 {
   relax         | 2.0
   close         | 1.0
   correct       | 2.5
+  withdraw      | 0.7
 }
 
 fn World.take_step(edit self) {
@@ -291,6 +302,7 @@ fn World.take_step(edit self) {
     :relax => @relax()
     :close => @close()
     :correct => @correct()
+    :withdraw => @withdraw()
   }
 }
 
@@ -330,6 +342,14 @@ fn World.compare_line(self, line: Line) {
     expect total("/notes?line_id={line.id}") - total("/credits?line_id={line.id}")
       == summary.int_at("tile_cents") * summary.int_at("tiles.delivered")
   }
+}
+
+data PictureView is Json { tile: Text, is_withdrawn: Bool }
+
+fn World.compare_pictures(self, scene: Scene) {
+  expect items<PictureView>(admin().get("/scenes/{scene.id}/pictures")) == scene.pictures.map(one => {
+    PictureView { tile: one.tile, is_withdrawn: @ledger.is_withdrawn(scene, one.tile) }
+  })
 }
 
 fn World.compare_bills(edit self) {
@@ -388,6 +408,7 @@ fn play(seed: u64, steps: Int) -> Ledger {
   }
 
   for line in world.ledger.lines { world.compare_line(line) }
+  for scene in world.ledger.scenes { world.compare_pictures(scene) }
   expect read_notes("/notes") == world.ledger.notes
   expect_no_harm(world.ledger)
   world.ledger
@@ -395,7 +416,7 @@ fn play(seed: u64, steps: Int) -> Ledger {
 
 test "the server agrees with the ledger over a whole history" (seed: u64) {
   set_time_limit(5m)
-  with_server(() => { _ = play(seed, 77) })
+  with_server(() => { _ = play(seed, 79) })
 }
 
 test "a run that overlaps new scenes and orders acts as if it took no time" (seed: u64) {
@@ -418,7 +439,7 @@ test "a run that overlaps new scenes and orders acts as if it took no time" (see
 test "a history reaches the hard cases" {
   set_time_limit(5m)
   with_server(() => {
-    ledger = play(66, 77)
+    ledger = play(66, 79)
     for kind in ["first", "replacement", "retake"] {
       expect ledger.notes.any(note => note.deliveries.any(sent => sent.kind == kind))
     }
@@ -443,7 +464,7 @@ test "a history reaches the hard cases" {
 test "a history reaches a credit after closing, and a picture that only relaxed terms allow" {
   set_time_limit(5m)
   with_server(() => {
-    ledger = play(7, 77)
+    ledger = play(7, 79)
     expect ledger.lines.any(line => ledger.credits.count(((_, one)) => one.line_id == line.id) > 1)
     expect ledger.notes.any(note => {
       ordered = ledger.line(note.note.line_id).ordered_terms

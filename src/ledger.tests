@@ -18,7 +18,7 @@ pub Terms is Json
 pub data Quality { tile: Text, cloud: Int, sharpness: Int }
 pub Quality is Json
 
-pub data Scene { id: Int, taken_on: Date, pictures: List<Quality> }
+pub data Scene { id: Int, taken_on: Date, pictures: List<Quality>, is_withdrawn: Bool = false }
 
 pub data Slot {
   tile: Text,
@@ -226,9 +226,9 @@ fn Ledger.is_barred(self, line: Line, scene_id: Int) -> Bool {
   })
 }
 
-fn Ledger.is_withdrawn(self, scene_id: Int, tile: Str) -> Bool {
-  @complaints.any(
-    one => one.status == "upheld" and one.scene_id == scene_id and one.tiles.has(tile)
+pub fn Ledger.is_withdrawn(self, scene: Scene, tile: Str) -> Bool {
+  scene.is_withdrawn or @complaints.any(
+    one => one.status == "upheld" and one.scene_id == scene.id and one.tiles.has(tile)
   )
 }
 
@@ -240,7 +240,7 @@ fn Ledger.offers(self, line: Line, tile: Str) -> List<Picture> {
       scene.pictures.first_where(one => one.tile == tile) else continue
     if scene.taken_on < line.terms.first_day or scene.taken_on > line.terms.last_day { continue }
     if cloud > line.terms.max_cloud or sharpness < line.terms.min_sharpness { continue }
-    if @is_barred(line, scene.id) or @is_withdrawn(scene.id, tile) { continue }
+    if @is_barred(line, scene.id) or @is_withdrawn(scene, tile) { continue }
     found.push(Picture { scene_id: scene.id, taken_on: scene.taken_on, cloud, sharpness })
   }
 
