@@ -1,11 +1,5 @@
 # Notes
 
-## Open questions
-- What should happen when a scene's true date doesn't suit a line that already holds it? Correcting it
-  would break rule 1 or 2, and taking the tiles back would break 5, so for now it's refused. The wrong
-  date then stays until each such line is relaxed, or has those tiles retaken or a complaint about them
-  upheld. A closed line has only the last of those.
-
 ## Rules that must always hold
 1. Every tile that I'm sent meets my line's limits on dates, cloud and sharpness.
 2. The pictures that I hold for a line were never taken further apart than I allowed.
@@ -23,6 +17,7 @@
     way.
 12. Correcting a scene never changes a bill that I already have.
 13. A correction never holds my line back for a picture that I couldn't be sent.
+14. Once I've withdrawn a scene, nothing more is sent from it, even by a run that's under way.
 
 ## Other rules
 - Nothing is delivered until an operator starts a run. It fills exclusive lines and then the rest,
@@ -63,15 +58,19 @@
 - A delivery note or a credit note is dated just before it's saved, so a day's bill can still change
   for a moment after midnight.
 - A line whose last day has passed is `expired`. It isn't a gap, but a late scene can still fill it.
-- Only a scene's date can be changed once it's registered. Its name is unique, and its date isn't in
-  the future.
+- Once a scene is registered, it can only be withdrawn or have its date changed. Its name is unique,
+  and its date isn't in the future.
 - A correction is refused whole if a line that holds one of the scene's pictures would be left outside
   its dates or its spread (1, 2), even a closed line. Pictures that a line no longer holds don't count.
   That's checked last, after 400 and 404.
 - A scene that's corrected during a run waits for the next, like a new one, so lines whose turn is
   still to come choose among the others. If a line's plan already uses it, the line is planned again,
   which uses one of its tries.
-- A run saves nothing while any scene is being corrected. That wait uses none of a line's tries.
+- A run saves nothing while any scene is being corrected or withdrawn. That wait uses none of a line's
+  tries.
+- If a scene is withdrawn after a line's plan has chosen it, the line is planned again, which uses one
+  of its tries.
+- A withdrawn scene can still be corrected, by the same rules, and stays withdrawn.
 - A line with a spread that's waiting for a replacement is planned with such a scene too (7). If the
   plan uses it, the line is sent nothing and is listed in `failed_lines` at once. Ordinary lines don't
   wait for it. If a correction gives it another suitable picture before its plan is saved, it's

@@ -64,11 +64,17 @@ Its pictures, the tiles that hold them and the gaps follow at once, and the next
 new date. Delivery notes and bills stay as they were. A future date gets 400 `future_scene`.
 
 If a line holds one of its pictures, and the new date is outside that line's dates or its spread, the
-correction gets 409 `outside_terms` and nothing changes. The message names the oldest such line.
+correction gets 409 `outside_terms` and nothing changes. The message names the oldest such line. That
+goes for a closed line too. The operator can then take the scene off sale:
 
-A run that's under way sends nothing more from the scene. If a line with a spread is owed a
-replacement, and would have been sent the scene, it's sent nothing and is listed in `failed_lines`.
-Start another run to fill it.
+    api $ADMIN_TOKEN POST /scenes/1/withdraw
+
+That withdraws all of its pictures for good, and repeating it changes nothing. Lines that hold them
+keep them, and can still complain. Delivery notes, bills and exclusive periods stay as they are.
+
+A run that's under way sends nothing more from a scene that's corrected or withdrawn. If a line with
+a spread is owed a replacement, and would have been sent a corrected scene, it's sent nothing and is
+listed in `failed_lines`. Start another run to fill it.
 
 A correction takes about a second for each 40,000 delivered tiles that hold the scene. One that takes over 2 s
 can get 503 if customers keep ordering meanwhile, and is safe to send again.
@@ -86,6 +92,7 @@ pictures, and `exclusive_days`. Limits are inclusive, and days are in UTC.
 | `PUT /tariff` | Admin | Sets the prices |
 | `POST /scenes` | Operator | Registers a scene |
 | `POST /scenes/:id/correct` | Operator | Takes `taken_on`, and changes the scene's date |
+| `POST /scenes/:id/withdraw` | Operator | Takes all of the scene's pictures off sale |
 | `GET /scenes`, `/scenes/:id/pictures` | Operator | What's registered |
 | `POST /runs` | Operator | Starts filling open lines, in the background |
 | `GET /runs/:id` | Operator | Has `finished_at` once it's done, and any `failed_lines` |
@@ -125,7 +132,7 @@ Of the function that decides what one run sends to one line (`plan`, in src/plan
   A delivery is a `first` for a new tile, a `replacement` for a reopened one, and otherwise a `retake` (3).
 - It sends nothing from a scene that's in another customer's exclusive period, and sends an exclusive
   line nothing from a scene that another customer has had (4).
-- It never sends a withdrawn picture (5).
+- It never sends a picture that it's told is withdrawn (5, 14).
 - On a line with no spread, it leaves no tile missing for which there's a picture that it may send,
   and sends no retakes.
 - On a line with a spread, it takes the best of the dates that lose no tile: those that fill the most
@@ -146,7 +153,7 @@ Two more things are proved:
 
 **Where the proofs stop.**
 - They're about the plan, and not about what a run sends. Finding the pictures and their earlier sales,
-  and saving the plan, aren't proved. Nor is any route, including correcting a scene's date.
+  and saving the plan, aren't proved. Nor is any route, including correcting or withdrawing a scene.
 - "No tile missing" and "the best dates" go by the pictures that `plan` is given. A run sends nothing
   from scenes that were registered or corrected after it began.
 - A run may send a line nothing, even though it could be filled. If the line keeps failing, takes too
@@ -165,7 +172,8 @@ It checks these at each commit, whatever code made the change (src/database.stet
 - A note's exclusive period is its line's, and no sale clashes with an exclusive one. A note's time is
   within a minute of the database's (4).
 - A line loses a picture only to a later delivery or to its own upheld complaint about it. Upholding
-  withdraws the picture for good, and a withdrawn one is never delivered (5).
+  withdraws the picture (5).
+- A withdrawn picture stays withdrawn, and is never delivered (5, 14).
 - A closed line has no wanted or reopened tile, and its charges less its credits are its price for
   each tile that it holds (9). It stays closed, and gets no more delivery notes.
 - Only a closed line is credited, at its price and at the database's time. Its credit notes list each
@@ -181,9 +189,9 @@ doesn't check that a retake was needed.
 ### Only tested
 
 - **Whole histories** (src/history.tests) of orders, scenes, runs, complaints, decisions, cancels,
-  relaxed and closed lines, corrections, new prices and passing days go through the server. A slow
-  model judges each run, and gives the terms, tiles, credit notes, bills and gaps that the server has
-  to show. This is what covers loading, saving, prices and which corrections are refused.
+  relaxed and closed lines, corrections, withdrawals, new prices and passing days go through the
+  server. A slow model judges each run, and gives the terms, tiles, credit notes, bills and gaps that
+  the server has to show. This is what covers loading, saving, prices and which corrections are refused.
 - **The choice of scenes** and of dates, each against a slow model (src/planner.tests).
 - **That a line's turn loads just the pictures that it may be sent** (src/filling.tests), so a line
   that's barred from every scene costs a run almost nothing.
@@ -193,6 +201,8 @@ doesn't check that a retake was needed.
 - **That a scene which is corrected during a run waits for the next** (src/filling.tests), and that a
   line waits with it, and is listed, just when it would be sent that scene (7 and 13,
   src/waiting.tests).
+- **That withdrawing a scene covers all of its pictures,** and that a run which had chosen it sends
+  another (14, src/withdrawing.tests).
 - **The limit on wanted tiles (8),** at its real size and with orders sent at once (src/orders.tests
   and test/wanted_limit.py). Each order counts them in its own transaction. The database has no rule
   for it.
@@ -203,7 +213,7 @@ doesn't check that a retake was needed.
   decisions, corrections, relaxing and closing; that a run survives crashes, outages, lost replies and
   lines that fail; and that a line is closed and credited together, whatever fails.
 - test/largest.py sends the largest allowed requests to the built server. test/closing.py closes the
-  largest line during a run, and test/correcting.py corrects the largest scene during one.
+  largest line during a run, and test/correcting.py corrects and withdraws the largest scene during one.
 - The scripts in slow/ try years of scenes, other writers during a run, and backlogs of lines that
   can't be filled or are barred from every scene. They aren't in the gate, so run them after a change
   to how lines are filled. Each needs an empty database in `DATABASE_URL`:

@@ -88,7 +88,8 @@ pub fn fill_line(run_id: Int, line_id: Int, archive: Archive) -> Turn {
   }
 }
 
-// Runs a transaction once no scene is being corrected. The wait uses none of the line's tries.
+// Runs a transaction once no scene is being corrected or withdrawn. The wait uses none of the
+// line's tries.
 fn between_corrections(change: marks.Change<Tx, Bool>) -> Bool {
   loop {
     outcome = db.transaction(tx => {

@@ -159,7 +159,7 @@ fn add_fated_scene(id: Int, fate: Fate, ann: scenarios.TestClient, bo: scenarios
   cloud = if fate == :cloudy { 21 } else { 20 }
   add_scene(day(offset), [1, 100 + id], cloud, if fate == :blurred { 49 } else { 50 })
   match fate {
-    :withdrawn => helpers.send_sql("update picture set is_withdrawn = true where scene_id = {id}")
+    :withdrawn => expect helpers.withdraw(id).status() == 200
     :sold_to_bo => _ = order_line(bo, [100 + id])
     :reserved_by_bo => _ = order_line(bo, [100 + id], Wanted { exclusive_days: 2 })
     :once_reserved_by_bo => _ = order_line(bo, [100 + id], Wanted { exclusive_days: 1 })

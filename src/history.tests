@@ -347,9 +347,10 @@ fn World.compare_line(self, line: Line) {
 data PictureView is Json { tile: Text, is_withdrawn: Bool }
 
 fn World.compare_pictures(self, scene: Scene) {
-  expect items<PictureView>(admin().get("/scenes/{scene.id}/pictures")) == scene.pictures.map(one => {
-    PictureView { tile: one.tile, is_withdrawn: @ledger.is_withdrawn(scene, one.tile) }
-  })
+  expect items<PictureView>(admin().get("/scenes/{scene.id}/pictures"))
+    == scene.pictures.map(one => {
+      PictureView { tile: one.tile, is_withdrawn: @ledger.is_withdrawn(scene, one.tile) }
+    })
 }
 
 fn World.compare_bills(edit self) {
@@ -439,7 +440,7 @@ test "a run that overlaps new scenes and orders acts as if it took no time" (see
 test "a history reaches the hard cases" {
   set_time_limit(5m)
   with_server(() => {
-    ledger = play(66, 79)
+    ledger = play(32, 79)
     for kind in ["first", "replacement", "retake"] {
       expect ledger.notes.any(note => note.deliveries.any(sent => sent.kind == kind))
     }
@@ -447,7 +448,11 @@ test "a history reaches the hard cases" {
     expect ledger.lines.any(line => not line.is_closed and line.slots.any(slot => slot.is_canceled))
     expect ledger.gaps().any(gap => not gap.retake.is_empty())
 
-    // A scene was corrected after it was sent.
+    // A scene was withdrawn after it was sent, and one was corrected.
+    expect ledger.scenes.any(scene => {
+      scene.is_withdrawn and ledger.notes.any(note => note.has_scene(scene.id))
+    })
+
     expect ledger.notes.flat_map(note => note.deliveries.map(sent => sent.picture)).any(sent => {
       ledger.scenes.any(scene => scene.id == sent.scene_id and scene.taken_on != sent.taken_on)
     })
@@ -461,11 +466,18 @@ test "a history reaches the hard cases" {
   })
 }
 
-test "a history reaches a credit after closing, and a picture that only relaxed terms allow" {
+test "a history reaches a credit after closing" {
   set_time_limit(5m)
   with_server(() => {
-    ledger = play(7, 79)
+    ledger = play(14, 79)
     expect ledger.lines.any(line => ledger.credits.count(((_, one)) => one.line_id == line.id) > 1)
+  })
+}
+
+test "a history reaches a picture that only relaxed terms allow" {
+  set_time_limit(5m)
+  with_server(() => {
+    ledger = play(1, 79)
     expect ledger.notes.any(note => {
       ordered = ledger.line(note.note.line_id).ordered_terms
       note.deliveries.any(sent => sent.picture.cloud > ordered.max_cloud)

@@ -227,9 +227,10 @@ fn Ledger.is_barred(self, line: Line, scene_id: Int) -> Bool {
 }
 
 pub fn Ledger.is_withdrawn(self, scene: Scene, tile: Str) -> Bool {
-  scene.is_withdrawn or @complaints.any(
-    one => one.status == "upheld" and one.scene_id == scene.id and one.tiles.has(tile)
-  )
+  scene.is_withdrawn
+    or @complaints.any(
+      one => one.status == "upheld" and one.scene_id == scene.id and one.tiles.has(tile)
+    )
 }
 
 // The pictures of a tile that the line may be sent now.

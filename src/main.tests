@@ -31,6 +31,7 @@ fn set_up_customer(name: Str) -> Customer {
     _ = operator.post("/complaints/{id}/{verdict}", "")
   }
 
+  _ = operator.post("/scenes/{scene}/withdraw", "")
   _ = helpers.close(customer, line + 2)
   helpers.uphold(helpers.complain(customer, line + 2, scene, [x], "{name} saw fog"))
   _ = helpers.complain(customer, line, scene, [x + 2], "{name} saw smoke")

@@ -17,7 +17,7 @@ pub Line is Row
 pub type State = wanted | delivered(Date) | reopened
 
 // One of a line's tiles, and the pictures that there are of it. `withdrawn` has the scenes whose
-// picture of this tile has had a complaint upheld.
+// picture of this tile is off sale.
 pub data Slot { tile: Tile, state: State, pictures: List<Picture>, withdrawn: Set<Int> = Set() }
 
 // A replacement follows a complaint. A retake keeps the line's dates close enough together.

@@ -1,4 +1,5 @@
-// Operators register and correct scenes. A scene has a picture of each tile that it covers.
+// Operators register, correct and withdraw scenes. A scene has a picture of each tile that it
+// covers.
 import error
 import json { Json }
 import sql { Row }
@@ -15,11 +16,13 @@ import ./grid { Cloud, Sharpness, Tile }
 pub fn add_routes(edit router: http.Router<Text>) {
   router.with(http.Options { max_body: 2 << 20 }, large => large.change("POST /scenes", register))
 
-  // Any number of lines may hold a scene, so this gets as long as the database gives a transaction.
-  router.with(
-    http.Options { time_limit: 30m },
-    long => long.change("POST /scenes/:id/correct", correct),
-  )
+  // Any number of lines may hold a scene, so a correction gets as long as the database gives a
+  // transaction. A withdrawal may have to wait for one.
+  router.with(http.Options { time_limit: 30m }, long => {
+    long.change("POST /scenes/:id/correct", correct)
+    long.change("POST /scenes/:id/withdraw", withdraw)
+  })
+
   router.read("GET /scenes", list_scenes)
   router.query("GET /scenes/:id/pictures", list_pictures)
 }
@@ -63,8 +66,8 @@ fn register(staff: Staff<Text>, edit tx: Tx, new: NewScene) -> Created<Scene> {
 type StorableDate = Date where it.year >= 1, "must be in the year 1 or later"
 data Correction is Json { taken_on: StorableDate }
 
-// A correction conflicts with the notes that are saved meanwhile, so a run could make it lose every
-// try. This lock has the run give way. No rule depends on it.
+// A correction or a withdrawal conflicts with the notes that are saved meanwhile, so a run could
+// make it lose every try. This lock has the run give way. No rule depends on it.
 const correction_lock: Sql = "hashtext(current_schema() || '.correction')"
 
 // Keeps corrections waiting until the transaction ends, or returns false if one is under way. It
@@ -82,7 +85,7 @@ fn correct(staff: Staff<Text>, edit tx: Tx, id: Int, new: Correction) -> Scene {
   tx.execute("select pg_advisory_xact_lock({correction_lock})")
   if first_unsuited_line(staff, edit tx, id, new.taken_on) is some(line_id) {
     fail error.conflict(
-      "Line {line_id} holds this scene, and that day is outside its dates or its spread.",
+      "Line {line_id} holds this scene, and that day is outside its dates or its spread. To take the scene off sale, send POST /scenes/{id}/withdraw.",
       code: "outside_terms",
     )
   }
@@ -105,6 +108,16 @@ fn first_unsuited_line(staff: Staff<Text>, edit tx: Tx, scene_id: Int, day: Date
         where other.line_id = line.id and other.scene_id <> {scene_id}))
     order by line.id limit 1
     """)
+}
+
+// Takes all of the scene's pictures off sale. Lines that hold them keep them.
+fn withdraw(staff: Staff<Text>, edit tx: Tx, id: Int) -> Scene {
+  scene = error.found(tx.find<Scene>(access.scenes(staff), id))
+  tx.execute("select pg_advisory_xact_lock({correction_lock})")
+  tx.execute("""
+    update {access.pictures(staff)} set is_withdrawn = true where scene_id = {id} and not is_withdrawn
+    """)
+  scene
 }
 
 fn list_scenes(staff: Staff<Text>, paging: owned.Wanted<100>) -> Page<Scene> {

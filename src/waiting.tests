@@ -48,9 +48,7 @@ fn add_flawed_scene(id: Int, offset: Int, columns: [Int], flaw: Flaw) {
     add_scene(day(offset), columns, cloud, sharpness)
   }
 
-  if flaw == :withdrawn {
-    helpers.send_sql("update picture set is_withdrawn = true where scene_id = {id}")
-  }
+  if flaw == :withdrawn { expect helpers.withdraw(id).status() == 200 }
 }
 
 fn last_delivery(customer: TestClient) -> (Text, Int, Text) {

@@ -1,5 +1,8 @@
 #!/usr/bin/env python3
-"""The largest scene is corrected once it's delivered, and again while a run is sending it."""
+"""The largest scene is corrected once it's delivered, and again while a run is sending it.
+
+Last, it's withdrawn while a run is sending it.
+"""
 import time
 from concurrent.futures import ThreadPoolExecutor
 
@@ -56,12 +59,31 @@ def during_a_run(scene, days_ago, delay):
     assert shown_dates(lines) == [day(-days_ago)] * 10_000 and due_cents(bo) == 1_000_000
 
 
+def withdrawn_during_a_run(scene):
+    cy = sign_up("cy")
+    spare = add_scene(AREA[:500], days_ago=20)
+    lines = order_lines(cy, AREA[:500], count=20, **PAST)
+    with ThreadPoolExecutor() as pool:
+        running = pool.submit(run)
+        while not notes(cy) and not running.done():
+            time.sleep(0.01)
+        timed("POST", f"/scenes/{scene}/withdraw")
+        earlier = len(notes(cy))
+        running.result()
+
+    print(f"{earlier} of 20 lines were filled first", flush=True)
+    for line in lines[earlier:]:
+        assert {slot["scene_id"] for slot in call("GET", f"/lines/{line}/tiles")["items"]} == {spare}
+    assert due_cents(cy) == 1_000_000
+
+
 def exercise():
     call("PUT", "/tariff", {"tile_cents": 100, "exclusive_day_cents": 10})
     scene = add_scene(AREA, days_ago=15)
     after_a_run(scene)
     for days_ago, delay in [(17, 0), (18, 0.03), (19, 0.06)]:
         during_a_run(scene, days_ago, delay)
+    withdrawn_during_a_run(scene)
 
 
 with_server(exercise)
