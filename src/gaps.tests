@@ -1,4 +1,5 @@
 import keys
+import time
 import server/scenarios
 import ./helpers { Wanted, add_scene, admin, order_line, server_keys, sign_up, with_server }
 
@@ -73,5 +74,39 @@ test "a spread brings the deadline forward, and once it's missed the gap lists r
     _ = admin().post("/complaints/1/uphold", "")
     expect first_gap() == `"2027-03-03" 100 ["1,0"] []`
     expect ann.get("/lines/{line}").text_at("status") == "open"
+  })
+}
+
+fn listed_lines(page: scenarios.Reply) -> List<Int> {
+  List.filled_by(page.int_at("items.size"), i => page.int_at("items.{i}.line_id"))
+}
+
+fn is_stale(page: scenarios.Reply) -> Bool {
+  page.status() == 409 and page.text_at("code") == "stale_page" and page.contains("Start again")
+}
+
+fn move_to_midnight(less: Duration) {
+  midnight = time.parse("2027-03-02T00:00:00Z") else panic("that's a valid time")
+  scenarios.move_clock(midnight - less - Clock.now())
+}
+
+test "a page of gaps from before midnight can't be followed after it" {
+  with_server(() => {
+    ann = sign_up("ann")
+    for n in 0..3 {
+      expect ann.post("/orders", helpers.order_body("{n}", [1], line_count: 20)).status() == 201
+    }
+
+    move_to_midnight(less: 5s)
+    second = "/gaps?after={admin().get("/gaps").text_at("next")}"
+    expect listed_lines(admin().get(second)).size == 10
+
+    scenarios.wait(10s)
+    expect is_stale(admin().get(second))
+
+    first = admin().get("/gaps")
+    rest = admin().get("/gaps?after={first.text_at("next")}")
+    expect listed_lines(first) == List.filled_by(50, i => 1 + i)
+    expect listed_lines(rest) == List.filled_by(10, i => 51 + i) and not rest.contains(`"next"`)
   })
 }
