@@ -1,4 +1,5 @@
 import keys
+import random
 import time
 import server/scenarios
 import ./helpers { Wanted, add_scene, admin, order_line, server_keys, sign_up, with_server }
@@ -108,5 +109,37 @@ test "a page of gaps from before midnight can't be followed after it" {
     rest = admin().get("/gaps?after={first.text_at("next")}")
     expect listed_lines(first) == List.filled_by(50, i => 1 + i)
     expect listed_lines(rest) == List.filled_by(10, i => 51 + i) and not rest.contains(`"next"`)
+  })
+}
+
+test "following `next` lists every gap once, or says to start again if the day has changed" (
+  seed: u64,
+) {
+  set_time_limit(5m)
+  var rng = random.new(seed)
+  with_server(() => {
+    ann = sign_up("ann")
+    for _ in 0..6 {
+      terms = Wanted { last_day: helpers.day([0, 1, 2, 30][rng.below(4)]) }
+      _ = order_line(ann, rng.sample([1, 2, 3], rng.between(1, 3)), terms)
+    }
+
+    for _ in 0..3 {
+      (began_on, whole) = (time.date(Clock.now()), listed_lines(admin().get("/gaps")))
+      path = "/gaps?limit={rng.between(1, 3)}"
+      var page = admin().get(path), seen = listed_lines(page)
+      while json.parse(page.body).at("next").opt_text() is some(next) {
+        scenarios.move_clock([1s, 1h, 1h, 5h, 24h][rng.below(5)])
+        page = admin().get("{path}&after={next}")
+        if is_stale(page) { break }
+        seen += listed_lines(page)
+      }
+
+      if is_stale(page) {
+        expect time.date(Clock.now()) != began_on and seen == whole[..seen.size]
+      } else {
+        expect seen == whole
+      }
+    }
   })
 }
