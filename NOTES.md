@@ -18,6 +18,7 @@
 12. Correcting a scene never changes a bill that I already have.
 13. A correction never holds my line back for a picture that I couldn't be sent.
 14. Once I've withdrawn a scene, nothing more is sent from it, even by a run that's under way.
+15. If nothing is written while I follow `next`, I see every gap once, or am told to start again.
 
 ## Other rules
 - Nothing is delivered until an operator starts a run. It fills exclusive lines and then the rest,

@@ -114,6 +114,10 @@ Each role can use the routes of those below it. A customer reads their own rows,
 everyone's. If a list has a `next`, pass it as `?after=` for the next page. To retry a write safely,
 send an `idempotency-key` header.
 
+The gaps are ranked anew each day, so their `next` only lasts until midnight UTC. After that it gets
+409 `stale_page`, and you start again from the first page. A write between two pages can move a gap
+too, so that it's listed twice or not at all.
+
 A customer may have at most 250,000 tiles in state `wanted`, over all of their lines, including
 expired ones. A tile on two lines counts twice. An order that would pass that is refused whole, with
 409 `too_many_wanted_tiles`. Tiles in any other state don't count, so a delivery,
@@ -203,6 +207,7 @@ doesn't check that a retake was needed.
   src/waiting.tests).
 - **That withdrawing a scene covers all of its pictures,** and that a run which had chosen it sends
   another (14, src/withdrawing.tests).
+- **Paging the gaps (15),** with pauses that pass midnight (src/gaps.tests).
 - **The limit on wanted tiles (8),** at its real size and with orders sent at once (src/orders.tests
   and test/wanted_limit.py). Each order counts them in its own transaction. The database has no rule
   for it.

@@ -1,4 +1,5 @@
 // What needs another pass of the satellite, with the most pressing first.
+import error
 import json { Json }
 import sql { Row }
 import time { Date }
@@ -28,10 +29,30 @@ data Gap is Row {
 
 Gap is Json { skip sort_key }
 
+// The ranking changes with the day, so a `next` ends with the day on which it was ranked.
 fn list_gaps(staff: Staff<Text>, paging: owned.Wanted<50>) -> Page<Gap> {
-  today = time.date(Clock.now())
+  (today, wanted) = (time.date(Clock.now()), paging.page())
+  after = wanted.after.map(next => copy next.cut('.').0)
+
+  // This comes first, so that what was never a `next` gets 400.
+  page = db.page<Gap>(gaps(staff, today), "sort_key, deadline, line_id", db.PageRequest {
+    after,
+    limit: wanted.limit,
+  })
+
+  if wanted.after is some(next) and not next.ends_with(".{today}") {
+    fail error.conflict(
+      "The gaps are ranked anew each day. Start again from the first page.",
+      code: "stale_page",
+    )
+  }
+
+  Page { items: page.items, next: page.next.map(next => "{next}.{today}") }
+}
+
+fn gaps(staff: Staff<Text>, today: Date) -> sql.Rows<Gap> {
   slots = access.slots(staff)
-  gaps: sql.Rows<Gap> = """
+  """
     select line.*, line.id as line_id, due.deadline, due.value_cents,
       due.value_cents / remaining.days as cents_per_day,
       -due.value_cents::float8 / remaining.days as sort_key,
@@ -45,7 +66,6 @@ fn list_gaps(staff: Staff<Text>, paging: owned.Wanted<50>) -> Page<Gap> {
     from {shortfalls(staff, today)} due join {access.lines(staff)} line on line.id = due.line_id,
       lateral (select due.deadline - {today}::date + 1 as days) remaining
     """
-  db.page<Gap>(gaps, "sort_key, deadline, line_id", paging.page())
 }
 
 data Shortfall is Row { line_id: Int, deadline: Date, value_cents: Int }

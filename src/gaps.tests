@@ -112,6 +112,28 @@ test "a page of gaps from before midnight can't be followed after it" {
   })
 }
 
+test "a `next` with no day, or with a later one, is stale, and anything else gets 400" {
+  with_server(() => {
+    ann = sign_up("ann")
+    for _ in 0..2 { _ = order_line(ann, [1]) }
+    next = admin().get("/gaps?limit=1").text_at("next")
+
+    // An older build gave the first, and a copy whose clock is ahead could give the second.
+    for ending in ["", ".2027-03-02"] {
+      expect is_stale(admin().get("/gaps?after={next.replace(".2027-03-01", ending)}"))
+    }
+
+    orders = ann.get("/orders?limit=1").text_at("next")
+    for invalid in ["x", ".", ".2027-03-01", "x.2027-03-01", orders] {
+      expect admin().get("/gaps?after={invalid}").status() == 400
+    }
+
+    // Other lists don't depend on the day.
+    helpers.pass_days(1)
+    expect ann.get("/orders?after={orders}").int_at("items.size") == 1
+  })
+}
+
 test "following `next` lists every gap once, or says to start again if the day has changed" (
   seed: u64,
 ) {
