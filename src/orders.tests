@@ -1,3 +1,4 @@
+import json
 import keys
 import tasks
 import server/scenarios
@@ -129,5 +130,39 @@ test "a customer who is already past the limit can do all but order" {
     helpers.add_scene("2027-02-11", [1])
     helpers.run()
     expect helpers.held(1) == "2 1 -"
+  })
+}
+
+type Write = order | cancel | relax | register | set_tariff | run
+
+fn write_as_someone_else(write: Write, bo: scenarios.TestClient, n: Int) {
+  reply = match write {
+    :order => bo.post("/orders", order_body("{n}", [9]))
+    :cancel => bo.post("/lines/1/cancel", "")
+    :relax => helpers.relax(bo, 1, json.object().put("max_cloud", 21 + n).finish())
+    :register => admin().post("/scenes", helpers.scene_body("{n}", "2027-03-01", [8]))
+    :set_tariff => admin().put("/tariff", `{"tile_cents":100,"exclusive_day_cents":10}`)
+    :run => admin().post("/runs", "")
+  }
+
+  expect reply.status() is 200..=202
+}
+
+// A large order that's run again loses seconds, and may lose every time. It also leaves a hole in
+// the ids, since a rollback doesn't undo a sequence's count, so a small one will do here.
+test "an order is never run again because of what someone else writes" (writes: [Write; 4]) {
+  set_time_limit(5m)
+  with_server(() => {
+    (ann, bo) = (sign_up("ann"), sign_up("bo"))
+    _ = order_line(bo, [8, 9])
+    _ = tasks.all(
+      () => expect ann.post("/orders", order_body("farm", [1, 2], line_count: 20)).status() == 201,
+      () => for n, write in writes { write_as_someone_else(write, bo, n) },
+    )
+
+    orders = admin().get("/orders")
+    count = 2 + writes.count(write => write == :order)
+    expect List.filled_by(count, i => orders.int_at("items.{i}.id"))
+      == List.filled_by(count, i => i + 1)
   })
 }
