@@ -13,7 +13,8 @@ ground, replaces or credits tiles after upheld complaints, and lists what needs 
 
 That starts a development database from the installed Postgres (14 or later). To use your own, set
 `DATABASE_URL` and run `tmp/main`. It listens on `HOST` and `PORT`, which default to 127.0.0.1:8080.
-Any number of copies can share a database. Once it says that it's listening:
+Any number of copies can share a database. Each opens up to `SQL_POOL` connections (16) for placing
+orders, and as many for everything else. Once it says that it's listening:
 
     api() { curl -s "127.0.0.1:8080$3" -X "$2" -H "Authorization: Bearer $1" ${4:+--json "$4"}; echo; }
     api $ADMIN_TOKEN PUT /tariff '{"tile_cents": 100, "exclusive_day_cents": 10}'
@@ -77,7 +78,7 @@ a spread is owed a replacement, and would have been sent a corrected scene, it's
 listed in `failed_lines`. Start another run to fill it.
 
 A correction takes about a second for each 40,000 delivered tiles that hold the scene. One that takes over 2 s
-can get 503 if customers keep ordering meanwhile, and is safe to send again.
+can get 503 if others keep writing meanwhile, and is safe to send again.
 
 ## The API
 
@@ -123,6 +124,10 @@ expired ones. A tile on two lines counts twice. An order that would pass that is
 409 `too_many_wanted_tiles`. Tiles in any other state don't count, so a delivery,
 a cancel or a close makes room at once.
 
+A customer's orders take turns, and don't wait for anyone else's. A build from before scenes could be
+withdrawn doesn't take those turns, so stop any such copies when you upgrade. Otherwise two orders
+that reach different builds at once could pass that limit, or the daily quota.
+
 ## What's proved, checked and tested
 
 The numbers are those of the rules in NOTES.md.
@@ -149,15 +154,17 @@ Of the function that works out a relaxed line's terms (`Terms.relaxed`, in src/t
 - The new terms allow every picture and every spread that the old ones did, and have the same
   exclusive days (10). That they take the values that were asked for is only tested.
 
-Two more things are proved:
+Three more things are proved:
 - An exclusive line's period comes to exactly its days, for any delivery before the year 10,000, and an
   ordinary line has none (src/terms.stet).
 - The search for a line's pictures is only made in a line's own turn, and never in a transaction that
   writes (src/main.stet).
+- An order takes a lock before it counts the daily quota or the wanted tiles (src/orders.stet). That
+  it's the customer's lock, and that the counts are right, is only tested.
 
 **Where the proofs stop.**
 - They're about the plan, and not about what a run sends. Finding the pictures and their earlier sales,
-  and saving the plan, aren't proved. Nor is any route, including correcting or withdrawing a scene.
+  and saving the plan, aren't proved. Nor is what any route does, including correcting or withdrawing a scene.
 - "No tile missing" and "the best dates" go by the pictures that `plan` is given. A run sends nothing
   from scenes that were registered or corrected after it began.
 - A run may send a line nothing, even though it could be filled. If the line keeps failing, takes too
@@ -210,7 +217,9 @@ doesn't check that a retake was needed.
 - **Paging the gaps (15),** with pauses that pass midnight (src/gaps.tests).
 - **The limit on wanted tiles (8),** at its real size and with orders sent at once (src/orders.tests
   and test/wanted_limit.py). Each order counts them in its own transaction. The database has no rule
-  for it.
+  for it, or for the daily quota.
+- **That someone else's write never has an order run again** (src/orders.tests). Placing an order is
+  the one write that's at read committed, and not serializable.
 - **Privacy (6).** Each route is tried as the wrong customer (src/main.tests), and one customer's
   replies are compared with and without another's dealings (src/access.tests). Those tests leave out
   what NOTES.md says that a customer can still work out.
@@ -219,8 +228,9 @@ doesn't check that a retake was needed.
   lines that fail; and that a line is closed and credited together, whatever fails.
 - test/largest.py sends the largest allowed requests to the built server. test/closing.py closes the
   largest line during a run, and test/correcting.py corrects and withdraws the largest scene during one.
-- The scripts in slow/ try years of scenes, other writers during a run, and backlogs of lines that
-  can't be filled or are barred from every scene. They aren't in the gate, so run them after a change
-  to how lines are filled. Each needs an empty database in `DATABASE_URL`:
+- The scripts in slow/ try years of scenes, other writers during a run, backlogs of lines that
+  can't be filled or are barred from every scene, and the largest orders beside small ones. They aren't
+  in the gate, so run them after a change to how lines are filled or orders are placed. Each needs an
+  empty database in `DATABASE_URL`:
 
       PROGRAM=tmp/main PORT=8080 URL=http://127.0.0.1:8080 slow/busy.py

@@ -29,11 +29,13 @@ claim before filling.candidates() inside db.snapshot { true }
 // It's searched for one line at a time, so that a search that takes too long fails only that line.
 claim before filling.candidates() inside filling.fill_line { true }
 
-fn add_routes(edit router: http.Router<Text>) {
+fn add_routes(edit router: http.Router<Text>, for_orders: db.Database) {
+  from for_orders
+
   accounts.add_routes(edit router)
   scenes.add_routes(edit router)
   tariff.add_routes(edit router)
-  orders.add_routes(edit router)
+  orders.add_routes(edit router, for_orders)
   lines.add_routes(edit router)
   runs.add_routes(edit router)
   notes.add_routes(edit router)
@@ -64,6 +66,9 @@ fn main() {
   var opened = db.open_from_settings(db.all_serializable())
   opened.migrate<database.Migrations>()
 
+  // Placing an order is the exception, and takes a lock instead.
+  for_orders = db.open_from_settings(db.all_read_committed())
+
   // Up to four cores serve requests. They share what's created above, and the database's
   // connections. Each has its own copy of anything that's created inside this call
   // (`stet doc SERVICE.cores`).
@@ -75,7 +80,7 @@ fn main() {
         http_config,
         request => access.sign_in(request, admin_token),
         http.json_errors,
-        add_routes,
+        router => add_routes(edit router, for_orders),
       )
     }
   })

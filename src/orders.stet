@@ -2,9 +2,10 @@
 import error
 import json { Json }
 import sql { Row }
-import server/db { Page, Tx }
+import server/db { Database, Db, Page, Tx }
 import server/http { Created, MaybeStaff }
 import server/owned
+import server/repeats
 import server/row
 import server/row_ids { Id }
 import server/verbs { Verbs }
@@ -14,10 +15,34 @@ import ./lines { Line }
 import ./tariff { Tariff }
 import ./terms { Terms }
 
-pub fn add_routes(edit router: http.Router<Text>) {
-  router.with(http.Options { max_body: 2 << 20 }, large => large.change("POST /orders", place))
+// Orders are placed at read committed. Everyone's new rows are neighbors in the same indexes, so
+// serializable ones would conflict, and the longest would lose.
+pub fn add_routes(edit router: http.Router<Text>, read_committed: Database) {
+  from read_committed
+
+  router.with(http.Options { max_body: 2 << 20 }, large => large.writes(placing, call => {
+    with Db = read_committed { place_once(call) }
+  }))
+
   router.read("GET /orders", list_orders)
   router.query("GET /orders/:id", show_order)
+}
+
+// `router.change` always uses the database that's provided to the whole server, so this route takes
+// its steps by hand.
+data Placing { new: NewOrder }
+type Placed = Created<OrderWithLines>
+
+const placing =
+  http.plan<http.Writes, Text, MaybeStaff<Text>>("POST /orders", [], http.taken_by<Placing>)
+
+fn place_once(call: http.Call<MaybeStaff<Text>>) -> http.Response {
+  verbs.change_once<http.Router<Text>, MaybeStaff<Text>, Placing, Placed, error.Error>(
+    call,
+    repeats.key_sent(call),
+    :optional,
+    (user, tx) => place(user, edit tx, call.inputs<Placing>().new),
+  )
 }
 
 const max_lines = 20
@@ -33,11 +58,16 @@ data NewOrder is Json { reference: Reference, lines: NewLines }
 data Order is Json, Row { id: Id<Orders>, customer_id: Int, reference: Text, placed_at: Moment }
 data OrderWithLines is Json { order: Order, lines: List<Line> }
 
-fn place(user: MaybeStaff<Text>, edit tx: Tx, new: NewOrder) -> Created<OrderWithLines> {
+fn place(user: MaybeStaff<Text>, edit tx: Tx, new: NewOrder) -> Placed {
+  claim before check_quota(_, _, _) { Tx.lock(_, _) returned _ }
+  claim before check_room(_, _, _) { Tx.lock(_, _) returned _ }
+
   if new.lines.any(line => line.terms.last_day < line.terms.first_day) {
     fail error.bad_request("A line's last day is before its first.", code: "empty_dates")
   }
 
+  // A customer's orders take turns. Nothing else adds to what the quota and the limit count.
+  tx.lock(user.caller.owner())
   check_quota(user, edit tx, new.lines.size)
   prices = tariff.current(edit tx) else fail error.conflict("No prices are set.", code: "no_tariff")
 

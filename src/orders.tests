@@ -47,6 +47,20 @@ test "an order that's sent twice at once is placed once" {
   })
 }
 
+test "an order that's repeated with its key gets the first reply, whatever fails" {
+  set_time_limit(5m)
+  with_server(() => {
+    ann = sign_up("ann").with_header("idempotency-key", "farm")
+    body = order_body("farm", [1])
+    simulate(() => { _ = ann.post("/orders", body) })
+
+    replies = tasks.map_index(2, _ => ann.post("/orders", body))
+    expect replies.all(reply => reply.status() == 201 and reply.body == replies[0].body)
+    expect ann.post("/orders", order_body("port", [1])).text_at("code") == "key_reused"
+    expect ann.get("/orders").int_at("items.size") == 1
+  })
+}
+
 test "an order that can't be right is refused" {
   with_server(() => {
     ann = sign_up("ann")
@@ -76,6 +90,23 @@ test "a customer can order 1,000 lines a day" {
     expect sign_up("bo").post("/orders", order_body("more", [1])).status() == 201
     helpers.pass_days(1)
     expect ann.post("/orders", order_body("more", [1])).status() == 201
+  })
+}
+
+test "orders that are sent at once don't pass the daily quota" {
+  set_time_limit(120s)
+  with_server(() => {
+    ann = sign_up("ann")
+    _ = order_line(ann, [1])
+    helpers.send_sql("""
+      insert into line (customer_id, order_id, tile_cents, first_day, last_day, max_cloud, min_sharpness)
+      select 2, 1, 100, '2027-02-01', '2027-03-31', 20, 50 from generate_series(2, 996)
+      """)
+    statuses = tasks.map_index(5, n => {
+      ann.post("/orders", order_body("{n}", [1], line_count: 2)).status()
+    })
+
+    expect statuses.sorted() == [201, 201, 429, 429, 429]
   })
 }
 
