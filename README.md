@@ -77,8 +77,9 @@ A run that's under way sends nothing more from a scene that's corrected or withd
 a spread is owed a replacement, and would have been sent a corrected scene, it's sent nothing and is
 listed in `failed_lines`. Start another run to fill it.
 
-A correction takes about a second for each 40,000 delivered tiles that hold the scene. One that takes over 2 s
-can get 503 if others keep writing meanwhile, and is safe to send again.
+A correction takes about a second for each 40,000 delivered tiles that hold the scene. It can get 503
+if others keep writing meanwhile, above all if it takes over 2 s, and is safe to send again. A run gives
+way to corrections, so a constant stream of them can hold it up for minutes while others write.
 
 ## The API
 
@@ -164,7 +165,8 @@ Three more things are proved:
 
 **Where the proofs stop.**
 - They're about the plan, and not about what a run sends. Finding the pictures and their earlier sales,
-  and saving the plan, aren't proved. Nor is what any route does, including correcting or withdrawing a scene.
+  and saving the plan, aren't proved. Nor is what any route does, including correcting or withdrawing
+  a scene.
 - "No tile missing" and "the best dates" go by the pictures that `plan` is given. A run sends nothing
   from scenes that were registered or corrected after it began.
 - A run may send a line nothing, even though it could be filled. If the line keeps failing, takes too
@@ -210,8 +212,8 @@ doesn't check that a retake was needed.
   so that the replacement still comes first (7, src/complaints.tests). So it is if such a line is
   relaxed while it waits for a replacement (src/relaxing.tests).
 - **That a scene which is corrected during a run waits for the next** (src/filling.tests), and that a
-  line waits with it, and is listed, just when it would be sent that scene (7 and 13,
-  src/waiting.tests).
+  line with a spread that's owed a replacement waits with it, and is listed, just when it would be sent
+  that scene (7 and 13, src/waiting.tests).
 - **That withdrawing a scene covers all of its pictures,** and that a run which had chosen it sends
   another (14, src/withdrawing.tests).
 - **Paging the gaps (15),** with pauses that pass midnight (src/gaps.tests).
@@ -219,7 +221,7 @@ doesn't check that a retake was needed.
   and test/wanted_limit.py). Each order counts them in its own transaction. The database has no rule
   for it, or for the daily quota.
 - **That someone else's write never has an order run again** (src/orders.tests). Placing an order is
-  the one write that's at read committed, and not serializable.
+  the one route that writes at read committed, and not serializable.
 - **Privacy (6).** Each route is tried as the wrong customer (src/main.tests), and one customer's
   replies are compared with and without another's dealings (src/access.tests). Those tests leave out
   what NOTES.md says that a customer can still work out.
@@ -234,3 +236,6 @@ doesn't check that a retake was needed.
   empty database in `DATABASE_URL`:
 
       PROGRAM=tmp/main PORT=8080 URL=http://127.0.0.1:8080 slow/busy.py
+
+  That one corrects a scene nonstop, so it can fail in either of the ways that "When a scene has the
+  wrong date" ends with.
