@@ -21,76 +21,73 @@
 15. If nothing is written while I follow `next`, I see every gap once, or am told to start again.
 
 ## Other rules
-- Nothing is delivered until an operator starts a run. It fills exclusive lines and then the rest,
-  oldest first, from any registered scene, even one from before the order. A scene or an order that
-  comes in during a run waits for the next, unless that run is interrupted and starts again.
-- A line takes the scene that covers the most tiles that it needs, then the most of the rest, and so
-  on. Ties go to less cloud, then the newer scene, and then the first registered.
-- A line with a spread first takes the dates that cover the most tiles without losing one that it
-  holds. Ties go to the dates that replace the most reopened tiles, then to fewer retakes, then the
-  scene that adds the most, and then the latest dates.
-- Dates are compared by the pictures that may be sent when the run plans the line. If one of its
-  tiles is reopened before the plan is saved, it's planned again, which uses one of its tries.
-- A run plans a line by the terms that it has when its turn comes. If it's relaxed before the plan is
-  saved, the plan stands, unless the line has a spread and either waits for a replacement (7) or would
-  now use those pictures differently. Then it's planned again, which uses one of its tries. So
-  relaxing such a line all through its turn can delay the run, and put the line in `failed_lines`.
-- A line with a spread gets what's usable at once. If it later moves to other dates, the tiles left
-  outside them are retaken for free.
-- A line that fails five tries in a run is listed in `failed_lines`, and waits for the next. A try
-  may use a minute of CPU time and 2 GiB.
-- Ordinary lines don't wait for an exclusive line that fails, so they may be sent a scene that it
-  would have had.
-- The admin sets one tariff. A tile costs `tile_cents`, plus `exclusive_day_cents` for each exclusive
-  day. A line keeps the price at which it was ordered.
-- Only a closed line is credited, at its own price, for each tile that it paid for and no longer
-  holds. If that price is 0, it still gets its credit note.
-- A closed line stays closed, and is never sent anything again, even by a run that's under way.
-- Closing a line ends no exclusive period, and a credited tile's scene still counts as one that the
-  customer has had.
-- A line's terms can only be loosened. It keeps its price, its exclusive days, its place in a run and
-  its tiles' states.
+
+### Orders and prices
+- A tile costs the tariff's `tile_cents`, plus `exclusive_day_cents` for each exclusive day. A line
+  keeps the price at which it was ordered.
+- A line has up to 2,500 tiles, and an order 20 lines. A customer may order 1,000 lines in 24 hours. A
+  spread or an exclusive period is at most 3,650 days.
+- An order's reference is unique for its customer.
+- The limit on wanted tiles (8) is an order's last check, and stops nothing but orders, even for a
+  customer who is already past it. A refused order uses neither its reference nor the daily quota.
 - Relaxing is refused with 400, 404, `line_closed` or `not_looser`, in that order. A last day before
   the first is tighter, so it gets `not_looser`.
-- An exclusive line takes no scene that another customer has had. One exclusive tile reserves its
-  whole scene.
-- An exclusive period starts with each delivery note, even a free one. Its buyer's other lines may
-  use the scene.
-- A delivery note or a credit note is dated just before it's saved, so a day's bill can still change
-  for a moment after midnight.
+
+### Scenes
+- A scene has up to 10,000 tiles, a unique name, and a date that isn't in the future. Once it's
+  registered, it can only be withdrawn or have its date corrected.
+- A correction is refused with 400, 404 or `outside_terms`, in that order. Pictures that a line no
+  longer holds don't stand in its way.
+
+### What a run sends
+- A run fills exclusive lines and then the rest, oldest first, from any registered scene, even one from
+  before the order.
+- A line takes the scene that covers the most tiles that it needs, then the most of the rest, and so
+  on. Ties go to less cloud, then the newer scene, and then the first registered.
+- A line with a spread gets what's usable at once. It first takes the dates that cover the most tiles
+  without losing one that it holds. Ties go to the dates that replace the most reopened tiles, then to
+  fewer retakes, then the scene that adds the most, and then the latest dates.
 - A line whose last day has passed is `expired`. It isn't a gap, but a late scene can still fill it.
-- Once a scene is registered, it can only be withdrawn or have its date changed. Its name is unique,
-  and its date isn't in the future.
-- A correction is refused whole if a line that holds one of the scene's pictures would be left outside
-  its dates or its spread (1, 2), even a closed line. Pictures that a line no longer holds don't count.
-  That's checked last, after 400 and 404.
-- A scene that's corrected during a run waits for the next, like a new one, so lines whose turn is
-  still to come choose among the others. If a line's plan already uses it, the line is planned again,
-  which uses one of its tries.
-- A run saves nothing while any scene is being corrected or withdrawn. That wait uses none of a line's
-  tries.
-- If a scene is withdrawn after a line's plan has chosen it, the line is planned again, which uses one
-  of its tries.
-- A withdrawn scene can still be corrected, by the same rules, and stays withdrawn.
-- A line with a spread that's waiting for a replacement is planned with such a scene too (7). If the
-  plan uses it, the line is sent nothing and is listed in `failed_lines` at once. Ordinary lines don't
-  wait for it. If a correction gives it another suitable picture before its plan is saved, it's
-  planned again, which uses none of its tries.
-- An order's reference is unique for its customer.
+- An exclusive line takes no scene that another customer has ever had, even if they were credited for it.
+- An exclusive period starts with each delivery note, even a free one, and nothing ends it early. One
+  tile reserves its whole scene, which its buyer's other lines may use.
+
+### Changes during a run
+- An order that's placed during a run waits for the next, and so does a scene that's registered or
+  corrected, unless the run is interrupted and starts again. Lines choose among the other scenes.
+- A line with a spread that's owed a replacement is planned with corrected scenes too (7). If its plan
+  uses one, it's held back: it's sent nothing, and is listed in `failed_lines` at once.
+- A line is planned by its terms, and the pictures that it may be sent, as they are when its turn comes.
+  It's planned again if one of these happens before the plan is saved:
+  - A picture in the plan is withdrawn or has its date corrected, or the line would now use the plan's
+    pictures differently. That uses one of its tries.
+  - It has a spread, and one of its tiles is reopened, or it's relaxed while it's owed a replacement.
+    That uses a try too, so relaxing it all through its turn can delay the run, and fail the line.
+  - It has a spread and is owed a replacement, and a correction gives it another suitable picture. That
+    uses no try.
+- A line that's closed before its plan is saved is sent nothing, and that isn't a failed try.
+- A run saves nothing while any scene is being corrected or withdrawn. That wait uses no try.
+- A line that fails five tries is listed in `failed_lines`, and waits for the next run. A try may use a
+  minute of CPU time and 2 GiB.
+- Later lines don't wait for one that fails or is held back, so an ordinary line may be sent a scene
+  that an exclusive one would have had.
+
+### Complaints, credits and bills
 - A complaint is about pictures that the line holds, and a picture has one pending at a time.
   Complaints have no other limit. A decision is final, but a dismissed complaint can be made again.
 - Upholding withdraws those pictures from all later deliveries. Other lines that hold them keep them.
-- A canceled or expired line still gets free replacements for the tiles that it paid for.
+- A canceled or expired line still gets free replacements for the tiles that it paid for. Only a closed
+  line is credited instead, and it gets its credit note even if its price is 0.
+- A delivery note or a credit note is dated just before it's saved, so a day's bill can still change
+  for a moment after midnight.
+
+### Gaps
 - A gap's value is the line's price for each missing tile, even one that's paid for. That's divided
   by the days left, counting today. Ties go to the earlier deadline, then the older line.
 - A gap's deadline is the last day on which a new picture would fit the line's dates and spread. Once
   the spread has run out, it's the line's last day, and the gap lists the tiles to `retake` too.
-- A scene has up to 10,000 tiles, a line 2,500, and an order 20 lines. A customer may order 1,000
-  lines in 24 hours. A spread or an exclusive period is at most 3,650 days.
-- The limit on wanted tiles is an order's last check, so any other refusal comes first. A refused
-  order uses neither its reference nor the daily quota.
-- A customer who is already past that limit keeps their lines, which are filled as usual. The limit
-  stops nothing but orders.
+
+### What a customer can work out
 - Ids count up across all customers, so they show how many orders, lines, notes and complaints there
   are. And what a line is sent can show that someone else had a scene, or had a complaint about a
   picture upheld. Neither says who.
