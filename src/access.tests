@@ -1,7 +1,7 @@
 import keys
 import server/scenarios { Reply, TestClient, anonymous }
 import server/two_worlds
-import ./helpers { Wanted, add_scene, admin, order_body, server_keys, sign_up, with_server }
+import ./helpers { Wanted, add_scene, order_body, server_keys, sign_up, with_server }
 
 with scenarios
 with Keys, keys.KeyChecks = server_keys()

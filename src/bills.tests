@@ -1,13 +1,9 @@
 import keys
 import server/scenarios
-import ./helpers { add_scene, admin, order_line, server_keys, sign_up, with_server }
+import ./helpers { add_scene, admin, bills, order_line, server_keys, sign_up, with_server }
 
 with scenarios
 with Keys, keys.KeyChecks = server_keys()
-
-fn bills(client: scenarios.TestClient, first_day: Str, last_day: Str) -> scenarios.Reply {
-  client.get("/bills?first_day={first_day}&last_day={last_day}")
-}
 
 test "a bill has the customer's own notes from its period" {
   with_server(() => {

@@ -2,7 +2,7 @@ import keys
 import tasks
 import server/scenarios
 import ./helpers {
-  Wanted, add_scene, admin, charges, held, order_line, server_keys, sign_up, with_server,
+  Wanted, add_scene, admin, charges, held, order_line, server_keys, sign_up, start_run, with_server,
 }
 
 with scenarios
@@ -39,8 +39,7 @@ test "an upheld complaint reopens its tiles, and each replacement is free" {
 
 test "nobody gets a picture once a complaint about it is upheld" {
   with_server(() => {
-    _ = helpers.complain(served_customer(), 1, 1, [2])
-    _ = admin().post("/complaints/1/uphold", "")
+    helpers.uphold(helpers.complain(served_customer(), 1, 1, [2]))
     line = order_line(sign_up("bo"), [1, 2])
     helpers.run()
     expect held(line) == "1 -"
@@ -82,14 +81,14 @@ test "a replacement keeps to the spread, and a late decision leaves a retake alo
   with_server(() => {
     ann = served_customer(Wanted { max_spread_days: 1 })
     for column in [1, 2] { _ = helpers.complain(ann, 1, 1, [column]) }
-    _ = admin().post("/complaints/1/uphold", "")
+    helpers.decide(1, :uphold)
     add_scene("2027-02-20", [1])
     helpers.run()
     expect held(1) == "- 1 -"
 
     add_scene("2027-02-21", [2])
     helpers.run()
-    expect admin().post("/complaints/2/uphold", "").status() == 200
+    helpers.decide(2, :uphold)
     expect held(1) == "2 3 -" and charges(ann) == [200, 0]
   })
 }
@@ -112,7 +111,7 @@ fn complaining_customer(ordered: [Int], sent: [Int]) -> scenarios.TestClient {
 test "a replacement comes before the same amount of new ground" {
   with_server(() => {
     ann = complaining_customer([1, 2], sent: [1])
-    _ = admin().post("/complaints/1/uphold", "")
+    helpers.decide(1, :uphold)
     add_scene(ten_days_ago, [1])
     add_scene(yesterday, [2])
     helpers.run()
@@ -125,7 +124,7 @@ test "a replacement comes before the same amount of new ground" {
 test "dates that cover more come before a replacement" {
   with_server(() => {
     ann = complaining_customer([1, 2, 3], sent: [1])
-    _ = admin().post("/complaints/1/uphold", "")
+    helpers.decide(1, :uphold)
     add_scene(ten_days_ago, [1])
     add_scene(yesterday, [2, 3])
     helpers.run()
@@ -137,7 +136,7 @@ test "dates that cover more come before a replacement" {
 test "a replacement comes before new ground even if it needs a retake" {
   with_server(() => {
     ann = complaining_customer([1, 2, 3], sent: [1, 2])
-    _ = admin().post("/complaints/1/uphold", "")
+    helpers.decide(1, :uphold)
     add_scene(ten_days_ago, [3])
     add_scene(yesterday, [1, 2])
     for _ in 0..2 {
@@ -159,9 +158,9 @@ test "when a decision races a run, nobody is sent the picture after it's upheld"
     _ = helpers.complain(ann, 1, 1, [2])
     bo = sign_up("bo")
     line = order_line(bo, [2])
-    run_id = admin().post("/runs", "").int_at("id")
+    run_id = start_run()
     scenarios.wait(delay)
-    expect admin().post("/complaints/1/uphold", "").status() == 200
+    helpers.decide(1, :uphold)
     when_upheld = held(line)
     helpers.await_run(run_id)
     expect held(line) == when_upheld and held(1) == "1 - -"
@@ -175,9 +174,9 @@ test "if a picture is withdrawn while a line is planned, the same run sends anot
     _ = helpers.complain(served_customer(), 1, 1, [2])
     add_scene("2027-02-10", [2])
     line = order_line(sign_up("bo"), [1, 2])
-    run_id = admin().post("/runs", "").int_at("id")
+    run_id = start_run()
     scenarios.wait(delay)
-    expect admin().post("/complaints/1/uphold", "").status() == 200
+    helpers.decide(1, :uphold)
     when_upheld = held(line)
     helpers.await_run(run_id)
     expect held(line) == if when_upheld == "1 1" { "1 1" } else { "1 2" }
@@ -190,9 +189,9 @@ test "if a tile is reopened while its line is planned, its replacement still com
     ann = complaining_customer([1, 2], sent: [1])
     add_scene(ten_days_ago, [2])
     add_scene(yesterday, [1])
-    run_id = admin().post("/runs", "").int_at("id")
+    run_id = start_run()
     scenarios.wait(delay)
-    expect admin().post("/complaints/1/uphold", "").status() == 200
+    helpers.decide(1, :uphold)
     was_filled_first = held(1) == "- 2"
     helpers.await_run(run_id)
     expect held(1) == if was_filled_first { "- 2" } else { "3 -" }

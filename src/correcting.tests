@@ -3,8 +3,8 @@ import keys
 import tasks
 import server/scenarios { Reply, TestClient }
 import ./helpers {
-  Wanted, add_scene, admin, charges, complain, correct, day, held, order_line, past_dates,
-  server_keys, sign_up, uphold, with_server,
+  Wanted, add_scene, admin, bills, charges, complain, correct, day, held, order_line, past_dates,
+  server_keys, sign_up, start_run, uphold, with_server,
 }
 
 with scenarios
@@ -25,10 +25,6 @@ fn noted_dates(note: Int) -> List<Text> {
     .at("deliveries")
     .items()
     .map(sent => sent.at("picture").at("taken_on").text())
-}
-
-fn bill(customer: TestClient) -> Reply {
-  customer.get("/bills?first_day={day(-30)}&last_day={day(30)}")
 }
 
 test "a scene that's corrected into a line's dates is sent by the next run" {
@@ -82,7 +78,7 @@ test "a delivered tile takes the new date, and its note and its bill stay as the
     line = order_line(ann, [1, 2], past_dates())
     add_scene(day(-15), [1])
     helpers.run()
-    (note, billed) = (ann.get("/notes/1").body, bill(ann).body)
+    (note, billed) = (ann.get("/notes/1").body, bills(ann, day(-30), day(30)).body)
 
     expect correct(1, day(-14)).status() == 200
     expect held(line) == "1 -" and shown(line) == [day(-14), "wanted"]
@@ -90,7 +86,8 @@ test "a delivered tile takes the new date, and its note and its bill stay as the
     expect ann.get("/notes/1").body == note and noted_dates(1) == [day(-15)]
 
     helpers.run()
-    expect bill(ann).body == billed and bill(ann).int_at("items.0.due_cents") == 100
+    after = bills(ann, day(-30), day(30))
+    expect after.body == billed and after.int_at("items.0.due_cents") == 100
   })
 }
 
@@ -205,8 +202,8 @@ test "a closed line stands in a correction's way, but not with pictures that it 
     expect is_refused(1, day(-1))
 
     uphold(complain(ann, line, 1, [2]))
-    billed = bill(ann).body
-    expect correct(1, day(-1)).status() == 200 and bill(ann).body == billed
+    billed = bills(ann, day(-30), day(30)).body
+    expect correct(1, day(-1)).status() == 200 and bills(ann, day(-30), day(30)).body == billed
   })
 }
 
@@ -216,7 +213,7 @@ test "once a scene is corrected, a run that's under way sends nothing under its 
     ann = sign_up("ann")
     lines = [order_line(ann, [1]), order_line(ann, [1])]
     add_scene(day(-15), [1])
-    run_id = admin().post("/runs", "").int_at("id")
+    run_id = start_run()
     scenarios.wait(delay)
     expect correct(1, day(-14)).status() == 200
     earlier = charges(ann).size
@@ -235,7 +232,7 @@ test "of a delivery and a correction that would put it outside its line's dates,
   with_server(() => {
     line = order_line(sign_up("ann"), [1], past_dates())
     add_scene(day(-15), [1])
-    run_id = admin().post("/runs", "").int_at("id")
+    run_id = start_run()
     scenarios.wait(delay)
     status = correct(1, day(-5)).status()
     helpers.await_run(run_id)

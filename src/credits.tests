@@ -2,22 +2,16 @@ import keys
 import tasks
 import server/scenarios { TestClient }
 import ./helpers {
-  Wanted, add_scene, admin, charges, close, complain, day, held, order_line, past_dates,
-  server_keys, sign_up, uphold, with_server,
+  Wanted, add_scene, admin, bills, charges, close, complain, day, held, order_line, past_dates,
+  refunds, server_keys, sign_up, start_run, uphold, with_server,
 }
 
 with scenarios
 with Keys, keys.KeyChecks = server_keys()
 
-// Returns what each credit note gave back.
-fn refunds(client: TestClient, query: Str = "") -> List<Int> {
-  page = client.get("/credits{query}")
-  List.filled_by(page.int_at("items.size"), i => page.int_at("items.{i}.cents"))
-}
-
 // Returns the notes, cents, credit cents and due cents of one day's first bill.
-fn bill(client: TestClient, on: Str) -> List<Int> {
-  page = client.get("/bills?first_day={on}&last_day={on}")
+fn totals(client: TestClient, on: Str) -> List<Int> {
+  page = bills(client, on, on)
   ["notes", "cents", "credit_cents", "due_cents"].map(name => page.int_at("items.0.{name}"))
 }
 
@@ -46,7 +40,7 @@ test "a closed line is credited for the tiles that it has lost, and for those th
     }
 
     expect charges(ann) == [300] and refunds(ann) == [200]
-    expect bill(ann, day(0)) == [1, 300, 200, 100]
+    expect totals(ann, day(0)) == [1, 300, 200, 100]
     for body in [`{}`, `{"max_cloud":30}`, `{"max_cloud":10}`] {
       refused = helpers.relax(ann, line, body)
       expect refused.status() == 409 and refused.text_at("code") == "line_closed"
@@ -57,7 +51,7 @@ test "a closed line is credited for the tiles that it has lost, and for those th
     expect ann.get("/credits").json_at("items.1.tiles") == `["3,0"]`
     helpers.run()
     expect charges(ann) == [300] and refunds(ann) == [200, 100]
-    expect bill(ann, day(0)) == [1, 300, 300, 0]
+    expect totals(ann, day(0)) == [1, 300, 300, 0]
     for query in ["", "?line_id={line}"] {
       expect refunds(operator, query) == [200, 100] and refunds(bo, query).is_empty()
     }
@@ -79,7 +73,7 @@ test "a closed line isn't credited for a tile that was retaken before the decisi
     _ = close(ann, line)
     uphold(pending)
     expect ann.get("/lines/{line}").text_at("status") == "closed" and held(line) == "2 2"
-    expect refunds(ann).is_empty() and bill(ann, day(0)) == [2, 200, 0, 200]
+    expect refunds(ann).is_empty() and totals(ann, day(0)) == [2, 200, 0, 200]
   })
 }
 
@@ -96,7 +90,8 @@ test "a credit changes no earlier day's bill, and ends no exclusive period" {
     _ = close(ann, line)
     expect charges(ann) == [400] and refunds(ann) == [400]
     for client in [ann, admin()] {
-      expect bill(client, day(0)) == [1, 400, 0, 400] and bill(client, day(1)) == [0, 0, 400, -400]
+      expect totals(client, day(0)) == [1, 400, 0, 400]
+        and totals(client, day(1)) == [0, 0, 400, -400]
     }
 
     helpers.pass_days(28)
@@ -136,7 +131,7 @@ test "when closes race a run, each tile is either replaced or credited once" {
     helpers.run()
     uphold(complain(ann, line, 1, [1]))
     add_scene(day(-1), [1, 2, 3])
-    run_id = admin().post("/runs", "").int_at("id")
+    run_id = start_run()
     scenarios.wait(delay)
     credited = tasks.map_index(3, _ => close(ann, line).int_at("tiles.credited"))
     helpers.await_run(run_id)

@@ -4,7 +4,8 @@ import server/scenarios
 import server/test_db
 import ./main as server
 import ./helpers {
-  Wanted, add_scene, admin, order_line, send_sql, server_keys, sign_up, with_server,
+  Verdict, Wanted, add_scene, admin, decide, order_line, send_sql, server_keys, sign_up,
+  with_server,
 }
 
 with scenarios
@@ -216,14 +217,13 @@ test "the database refuses to take a tile away unless a complaint about it is up
   with_deliveries(() => {
     // Of these, one is pending, one dismissed, and the rest are about other tiles, scenes or lines.
     for (line, scene, tile, verdict) in [
-      (1, 1, "1,0", "dismiss"),
-      (1, 1, "2,0", "uphold"),
-      (1, 2, "1,0", "uphold"),
-      (2, 1, "1,0", "uphold"),
+      (1, 1, "1,0", Verdict.dismiss),
+      (1, 1, "2,0", :uphold),
+      (1, 2, "1,0", :uphold),
+      (2, 1, "1,0", :uphold),
     ] {
       send_sql(complaint(line, scene, tile))
-      id = admin().get("/complaints?status=pending").int_at("items.0.id")
-      expect admin().post("/complaints/{id}/{verdict}", "").status() == 200
+      decide(admin().get("/complaints?status=pending").int_at("items.0.id"), verdict)
     }
 
     send_sql(complaint(1, 1, "1,0"))
@@ -309,7 +309,7 @@ test "the database refuses to send a picture again once a complaint about it is 
       "with lost as ({take_away("3,0", "reopened")} and line_id = 2) update complaint set status = 'upheld'"
     )
     expect unwithdrawn.contains("upheld_complaint_withdraws")
-    expect admin().post("/complaints/1/uphold", "").status() == 200
+    decide(1, :uphold)
     put_back = refusal("""
       update slot set state = 'delivered', scene_id = 2, taken_on = '2027-02-12' where line_id = 2
       """)
@@ -340,7 +340,7 @@ test "the database refuses to put a withdrawn scene back on sale" {
 test "the database refuses to undo a decision" {
   with_deliveries(() => {
     send_sql(complaint(2, 2, "3,0"))
-    _ = admin().post("/complaints/1/uphold", "")
+    decide(1, :uphold)
 
     // Once the tile is replaced, no other rule needs the complaint.
     add_scene("2027-02-11", [3])
@@ -384,7 +384,7 @@ fn settlement(settled: Settled) -> Sql {
 fn with_reopened_tile(scene: fn()) {
   with_deliveries(() => {
     send_sql(complaint(1, 1, "1,0"))
-    expect admin().post("/complaints/1/uphold", "").status() == 200
+    decide(1, :uphold)
     scene()
   })
 }

@@ -2,7 +2,7 @@ import keys
 import random
 import time
 import server/scenarios
-import ./helpers { Wanted, add_scene, admin, order_line, server_keys, sign_up, with_server }
+import ./helpers { Wanted, add_scene, admin, listed, order_line, server_keys, sign_up, with_server }
 
 with scenarios
 with Keys, keys.KeyChecks = server_keys()
@@ -71,15 +71,10 @@ test "a spread brings the deadline forward, and once it's missed the gap lists r
     helpers.run()
     expect ranked_lines().is_empty()
 
-    _ = helpers.complain(ann, line, 2, [1])
-    _ = admin().post("/complaints/1/uphold", "")
+    helpers.uphold(helpers.complain(ann, line, 2, [1]))
     expect first_gap() == `"2027-03-03" 100 ["1,0"] []`
     expect ann.get("/lines/{line}").text_at("status") == "open"
   })
-}
-
-fn listed_lines(page: scenarios.Reply) -> List<Int> {
-  List.filled_by(page.int_at("items.size"), i => page.int_at("items.{i}.line_id"))
 }
 
 fn is_stale(page: scenarios.Reply) -> Bool {
@@ -100,15 +95,16 @@ test "a page of gaps from before midnight can't be followed after it" {
 
     move_to_midnight(less: 5s)
     second = "/gaps?after={admin().get("/gaps").text_at("next")}"
-    expect listed_lines(admin().get(second)).size == 10
+    expect listed(admin().get(second), "line_id").size == 10
 
     scenarios.wait(10s)
     expect is_stale(admin().get(second))
 
     first = admin().get("/gaps")
     rest = admin().get("/gaps?after={first.text_at("next")}")
-    expect listed_lines(first) == List.filled_by(50, i => 1 + i)
-    expect listed_lines(rest) == List.filled_by(10, i => 51 + i) and not rest.contains(`"next"`)
+    expect listed(first, "line_id") == List.filled_by(50, i => 1 + i)
+    expect listed(rest, "line_id") == List.filled_by(10, i => 51 + i)
+      and not rest.contains(`"next"`)
   })
 }
 
@@ -147,14 +143,14 @@ test "following `next` lists every gap once, or says to start again if the day h
     }
 
     for _ in 0..3 {
-      (began_on, whole) = (time.date(Clock.now()), listed_lines(admin().get("/gaps")))
+      (began_on, whole) = (time.date(Clock.now()), listed(admin().get("/gaps"), "line_id"))
       path = "/gaps?limit={rng.between(1, 3)}"
-      var page = admin().get(path), seen = listed_lines(page)
+      var page = admin().get(path), seen = listed(page, "line_id")
       while json.parse(page.body).at("next").opt_text() is some(next) {
         scenarios.move_clock([1s, 1h, 1h, 5h, 24h][rng.below(5)])
         page = admin().get("{path}&after={next}")
         if is_stale(page) { break }
-        seen += listed_lines(page)
+        seen += listed(page, "line_id")
       }
 
       if is_stale(page) {

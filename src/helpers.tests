@@ -119,18 +119,24 @@ pub fn correct(scene: Int, taken_on: Str) -> Reply {
 
 pub fn withdraw(scene: Int) -> Reply { admin().post("/scenes/{scene}/withdraw", "") }
 
-pub fn await_run(id: Int) {
-  expect becomes_true(30m, () => admin().get("/runs/{id}").contains("finished_at"))
-  expect admin().get("/runs/{id}").int_at("failed_lines.size") == 0
+// Returns its id, without waiting for it.
+pub fn start_run() -> Int { admin().post("/runs", "").int_at("id") }
+
+// Waits for the run to finish, and returns the lines that it lists.
+pub fn failed_lines(run_id: Int, limit: Duration = 30m) -> List<Int> {
+  path = "/runs/{run_id}"
+  expect becomes_true(limit, () => admin().get(path).contains("finished_at"))
+  json.decode<List<Int>>(admin().get(path).json_at("failed_lines"))
 }
 
-pub fn run() { await_run(admin().post("/runs", "").int_at("id")) }
+pub fn await_run(id: Int) { expect failed_lines(id).is_empty() }
+pub fn run() { await_run(start_run()) }
 
 // Starts a run, and has `change` correct or withdraw a scene between the run's first plan and the
 // saving of it. Returns the run's `failed_lines`.
 pub fn run_during(change: concurrent fn()) -> List<Int> {
   until = Clock.now() + 2s
-  (_, _, path) = tasks.all(
+  (_, _, run_id) = tasks.all(
     () => hold_off_corrections(until),
     () => {
       wait(200ms)
@@ -138,13 +144,12 @@ pub fn run_during(change: concurrent fn()) -> List<Int> {
     },
     () => {
       wait(400ms)  // The change is queued by now, so the run gives way to it.
-      "/runs/{admin().post("/runs", "").int_at("id")}"
+      start_run()
     },
   )
 
   // That's too soon for a line to have used up its tries.
-  expect becomes_true(5s, () => admin().get(path).contains("finished_at"))
-  json.decode<List<Int>>(admin().get(path).json_at("failed_lines"))
+  failed_lines(run_id, limit: 5s)
 }
 
 fn hold_off_corrections(until: Moment) {
@@ -165,10 +170,21 @@ pub fn held(line: Int) -> Text {
     .join(" ")
 }
 
+// Returns one field of each item on a page.
+pub fn listed(page: Reply, field: Str) -> List<Int> {
+  List.filled_by(page.int_at("items.size"), i => page.int_at("items.{i}.{field}"))
+}
+
 // Returns what each of the customer's delivery notes cost.
-pub fn charges(customer: TestClient) -> List<Int> {
-  notes = customer.get("/notes")
-  List.filled_by(notes.int_at("items.size"), i => notes.int_at("items.{i}.cents"))
+pub fn charges(customer: TestClient) -> List<Int> { listed(customer.get("/notes"), "cents") }
+
+// Returns what each credit note gave back.
+pub fn refunds(client: TestClient, query: Str = "") -> List<Int> {
+  listed(client.get("/credits{query}"), "cents")
+}
+
+pub fn bills(client: TestClient, first_day: Str, last_day: Str) -> Reply {
+  client.get("/bills?first_day={first_day}&last_day={last_day}")
 }
 
 // Writes to the scene's database behind the server's back.
@@ -194,6 +210,10 @@ pub fn complain(
   customer.post("/complaints", body)
 }
 
-pub fn uphold(complaint: Reply) {
-  expect admin().post("/complaints/{complaint.int_at("id")}/uphold", "").status() == 200
+pub type Verdict = uphold | dismiss
+
+pub fn decide(complaint_id: Int, verdict: Verdict) {
+  expect admin().post("/complaints/{complaint_id}/{verdict.name}", "").status() == 200
 }
+
+pub fn uphold(complaint: Reply) { decide(complaint.int_at("id"), :uphold) }

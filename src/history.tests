@@ -4,7 +4,7 @@ import keys
 import random { Rng }
 import time { Date }
 import server/scenarios { Reply, TestClient }
-import ./helpers { admin, server_keys, sign_up, with_server }
+import ./helpers { admin, listed, server_keys, sign_up, start_run, with_server }
 import ./ledger {
   Bill, Complaint, Credit, Gap, Ledger, Line, Note, Quality, Relaxation, Scene, Slot, Terms, after,
 }
@@ -122,11 +122,8 @@ fn World.withdraw(edit self) {
   @ledger.scenes[index].is_withdrawn = true
 }
 
-data Listed is Json { id: Int }
-
 fn read_notes(path: Str) -> List<Note> {
-  items<Listed>(admin().get(path))
-    .map(one => json.decode<Note>(admin().get("/notes/{one.id}").body))
+  listed(admin().get(path), "id").map(id => json.decode<Note>(admin().get("/notes/{id}").body))
 }
 
 fn await_notes(run_id: Int) -> List<Note> {
@@ -134,14 +131,12 @@ fn await_notes(run_id: Int) -> List<Note> {
   read_notes("/notes?run_id={run_id}")
 }
 
-fn World.run(edit self) {
-  @ledger.judge_run(await_notes(admin().post("/runs", "").int_at("id")))
-}
+fn World.run(edit self) { @ledger.judge_run(await_notes(start_run())) }
 
 // What comes in during a run may count as before it or after it, but the same for all of its lines.
 fn World.run_with_arrivals(edit self) {
   var seen = copy @ledger
-  run_id = admin().post("/runs", "").int_at("id")
+  run_id = start_run()
   var stages = List<Ledger>()
   for _ in 0..3 {
     scenarios.wait(10ms * @rng.below(8))
@@ -310,9 +305,7 @@ fn World.take_step(edit self) {
 
 data SlotView is Json { tile: Text, state: Text, scene_id: Int?, taken_on: Date? }
 
-data Amount is Json { cents: Int }
-
-fn total(path: Str) -> Int { items<Amount>(admin().get(path)).sum(one => one.cents) }
+fn total(path: Str) -> Int { listed(admin().get(path), "cents").sum() }
 
 fn World.compare_line(self, line: Line) {
   shown = items<SlotView>(@customer(line.customer_id).get("/lines/{line.id}/tiles"))
@@ -356,12 +349,13 @@ fn World.compare_pictures(self, scene: Scene) {
 fn World.compare_bills(edit self) {
   first_day = after(@ledger.today, -@pick([0, 1, 2, 30]))
   last_day = after(first_day, @pick([0, 1, 30]))
-  path = "/bills?first_day={first_day}&last_day={last_day}"
+  (first, last) = ("{first_day}", "{last_day}")
   bills = @ledger.bills(first_day, last_day)
-  expect items<Bill>(admin().get(path)) == bills
+  expect items<Bill>(helpers.bills(admin(), first, last)) == bills
 
   id = first_customer_id + @rng.below(@customers.size)
-  expect items<Bill>(@customer(id).get(path)) == bills.filter(bill => bill.customer_id == id)
+  expect items<Bill>(helpers.bills(@customer(id), first, last))
+    == bills.filter(bill => bill.customer_id == id)
 }
 
 // Nobody pays twice, or shares an exclusive scene. This goes by the notes alone, and not by the

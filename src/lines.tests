@@ -1,7 +1,9 @@
 import keys
 import tasks
 import server/scenarios
-import ./helpers { add_scene, admin, charges, held, order_line, server_keys, sign_up, with_server }
+import ./helpers {
+  add_scene, admin, charges, held, order_line, server_keys, sign_up, start_run, with_server,
+}
 
 with scenarios
 with Keys, keys.KeyChecks = server_keys()
@@ -12,8 +14,7 @@ test "a canceled line is billed no more, and still gets its replacements" {
     line = order_line(ann, [1, 2])
     add_scene("2027-02-10", [1])
     helpers.run()
-    _ = helpers.complain(ann, line, 1, [1])
-    _ = admin().post("/complaints/1/uphold", "")
+    helpers.uphold(helpers.complain(ann, line, 1, [1]))
     for other in [sign_up("bo"), admin()] {
       expect other.post("/lines/{line}/cancel", "").status() == 404
     }
@@ -33,7 +34,7 @@ test "when a cancel races a run, the tile is either canceled or billed" {
     ann = sign_up("ann")
     line = order_line(ann, [1])
     add_scene("2027-02-10", [1])
-    run_id = admin().post("/runs", "").int_at("id")
+    run_id = start_run()
     scenarios.wait(delay)
     is_canceled = ann.post("/lines/{line}/cancel", "").int_at("tiles.canceled") == 1
     helpers.await_run(run_id)

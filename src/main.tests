@@ -28,14 +28,14 @@ fn set_up_customer(name: Str) -> Customer {
   // orders that the test adds for this one, and the new notes would look like a leak.
   for verdict in ["dismiss", "uphold"] {
     id = helpers.complain(customer, line + 1, scene, covered, "{name} saw haze").int_at("id")
-    _ = operator.post("/complaints/{id}/{verdict}", "")
+    expect operator.post("/complaints/{id}/{verdict}", "").status() == 200
   }
 
   _ = operator.post("/scenes/{scene}/withdraw", "")
   _ = helpers.close(customer, line + 2)
   helpers.uphold(helpers.complain(customer, line + 2, scene, [x], "{name} saw fog"))
   _ = helpers.complain(customer, line, scene, [x + 2], "{name} saw smoke")
-  _ = customer.get("/bills?first_day=2027-03-01&last_day=2027-03-31")
+  _ = helpers.bills(customer, "2027-03-01", "2027-03-31")
   Customer {
     people: [customer],
     staff: [admin(), operator],

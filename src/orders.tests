@@ -150,8 +150,9 @@ test "a customer who is already past the limit can do all but order" {
     bo = customer_who_wants(250_010)
     helpers.add_scene("2027-02-10", [1, 2])
     helpers.run()
-    expect helpers.complain(bo, 1, 1, [1]).status() == 201
-    expect admin().post("/complaints/1/uphold", "").status() == 200
+    complaint = helpers.complain(bo, 1, 1, [1])
+    expect complaint.status() == 201
+    helpers.uphold(complaint)
     expect bo.post("/lines/1/cancel", "").int_at("tiles.canceled") == 1
 
     // One tile is reopened, one delivered and one canceled.
@@ -191,9 +192,7 @@ test "an order is never run again because of what someone else writes" (writes: 
       () => for n, write in writes { write_as_someone_else(write, bo, n) },
     )
 
-    orders = admin().get("/orders")
     count = 2 + writes.count(write => write == :order)
-    expect List.filled_by(count, i => orders.int_at("items.{i}.id"))
-      == List.filled_by(count, i => i + 1)
+    expect helpers.listed(admin().get("/orders"), "id") == List.filled_by(count, i => i + 1)
   })
 }

@@ -4,7 +4,7 @@ import tasks
 import server/scenarios
 import ./helpers {
   Wanted, add_scene, admin, charges, complain, day, held, order_line, past_dates, relax,
-  server_keys, sign_up, uphold, with_server,
+  server_keys, sign_up, start_run, uphold, with_server,
 }
 
 with scenarios
@@ -143,7 +143,7 @@ test "if a line is relaxed while it's planned, its replacement still comes first
     uphold(complain(ann, line, 1, [1]))
     add_scene(day(-12), [2])
     add_scene(day(-1), [1])
-    run_id = admin().post("/runs", "").int_at("id")
+    run_id = start_run()
     scenarios.wait(delay)
     was_filled_first = relax(ann, line, `{"last_day":"2027-03-31"}`).int_at("tiles.delivered") == 1
     helpers.await_run(run_id)
@@ -157,7 +157,7 @@ test "a line that's owed nothing is filled even while it keeps being relaxed" {
     ann = sign_up("ann")
     line = order_line(ann, [1], Wanted { max_spread_days: 0 })
     add_scene(day(-1), [1])
-    run_id = admin().post("/runs", "").int_at("id")
+    run_id = start_run()
     for days in 1..=30 {
       expect relax(ann, line, json.object().put("max_spread_days", days).finish()).status() == 200
     }

@@ -2,7 +2,8 @@ import keys
 import tasks
 import server/scenarios
 import ./helpers {
-  Wanted, add_scene, admin, await_run, charges, held, order_line, server_keys, sign_up, with_server,
+  Wanted, add_scene, await_run, charges, held, order_line, server_keys, sign_up, start_run,
+  with_server,
 }
 
 with scenarios
@@ -54,7 +55,7 @@ test "when customers race for a scene, only one gets it" {
     add_scene("2027-03-01", [0, 1, 2])
     ordered = tasks.map_index(3, i => {
       line = order_line(customers[i], [i], Wanted { exclusive_days: 1 })
-      await_run(admin().post("/runs", "").int_at("id"))
+      await_run(start_run())
       line
     })
 
@@ -70,7 +71,7 @@ test "a scene that's registered during a run goes to an exclusive line first" {
     _ = order_line(bo, [1])
     ordinary = order_line(bo, [1, 2])
     add_scene("2027-03-01", [1])
-    run_id = admin().post("/runs", "").int_at("id")
+    run_id = start_run()
     scenarios.wait(delay)
     add_scene("2027-03-01", [2])
     await_run(run_id)

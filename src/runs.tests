@@ -1,7 +1,8 @@
 import keys
 import server/scenarios
 import ./helpers {
-  Wanted, add_scene, admin, await_run, charges, held, order_line, server_keys, sign_up, with_server,
+  Wanted, add_scene, admin, await_run, charges, failed_lines, held, order_line, server_keys,
+  sign_up, with_server,
 }
 
 with scenarios
@@ -54,7 +55,7 @@ test "runs that are started at once bill a tile once" {
     ann = sign_up("ann")
     _ = order_line(ann, [1, 2])
     add_scene("2027-03-01", [1, 2])
-    for id in tasks.map_index(3, _ => admin().post("/runs", "").int_at("id")) { await_run(id) }
+    for id in tasks.map_index(3, _ => helpers.start_run()) { await_run(id) }
     expect charges(ann) == [200]
   })
 }
@@ -100,9 +101,7 @@ test "a line that keeps failing is reported, and doesn't hold up the others" {
     (broken, sound) = (order_line(ann, [1]), order_line(ann, [1]))
     add_scene("2027-03-01", [1])
     helpers.send_sql("alter table delivery add check (line_id <> 1)")
-    _ = admin().post("/runs", "")
-    expect scenarios.becomes_true(5m, () => admin().get("/runs/1").contains("finished_at"))
-    expect admin().get("/runs/1").json_at("failed_lines") == "[{broken}]"
+    expect failed_lines(helpers.start_run(), limit: 5m) == [broken]
     expect held(broken) == "-" and held(sound) == "1" and charges(ann) == [100]
   })
 }
@@ -120,12 +119,6 @@ fn refuse_notes(line: Int, times: Int) {
   helpers.send_sql("call refuse({line}, {times})")
 }
 
-fn failed_lines() -> Text {
-  path = "/runs/{admin().post("/runs", "").int_at("id")}"
-  expect scenarios.becomes_true(10m, () => admin().get(path).contains("finished_at"))
-  admin().get(path).json_at("failed_lines")
-}
-
 test "a line is retried even if an earlier one has kept failing" {
   with_server(() => {
     (ann, bo, terms) = (sign_up("ann"), sign_up("bo"), Wanted { exclusive_days: 1 })
@@ -134,7 +127,7 @@ test "a line is retried even if an earlier one has kept failing" {
     add_scene("2027-03-01", [1])
     refuse_notes(broken, 1_000)
     refuse_notes(unlucky, 1)
-    expect failed_lines() == "[{broken}]"
+    expect failed_lines(helpers.start_run(), limit: 10m) == [broken]
     expect held(unlucky) == "1" and held(ordinary) == "-"
   })
 }
@@ -153,10 +146,9 @@ test "a line only loses its turn if it keeps failing itself" (lucks: [Luck; 4]) 
     for luck in lucks { refuse_notes(order_line(ann, [1]), luck.refusals) }
     add_scene("2027-03-01", [1])
     lines = [1, 2, 3, 4]
-    expect failed_lines() == json.encode(lines.filter(line => lucks[line - 1] == :hopeless))
-
-    notes = ann.get("/notes")
-    expect List.filled_by(notes.int_at("items.size"), i => notes.int_at("items.{i}.line_id"))
+    expect failed_lines(helpers.start_run(), limit: 10m)
+      == lines.filter(line => lucks[line - 1] == :hopeless)
+    expect helpers.listed(ann.get("/notes"), "line_id")
       == lines.filter(line => lucks[line - 1] != :hopeless)
   })
 }
@@ -168,7 +160,7 @@ test "no line loses its turn to an outage" {
     exclusive = order_line(sign_up("ann"), [1], Wanted { exclusive_days: 1 })
     ordinary = order_line(sign_up("bo"), [1])
     add_scene("2027-03-01", [1])
-    run_id = admin().post("/runs", "").int_at("id")
+    run_id = helpers.start_run()
     scenarios.wait(delay)
     scenarios.set_peer("sql", :down)
     scenarios.wait(outage)

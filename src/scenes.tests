@@ -2,7 +2,7 @@ import keys
 import tasks
 import server/scenarios
 import server/test_db
-import ./helpers { admin, scene_body, server_keys, sign_up, with_server }
+import ./helpers { admin, scene_body, server_keys, sign_up, start_run, with_server }
 
 with scenarios
 with Keys, keys.KeyChecks = server_keys()
@@ -60,7 +60,7 @@ test "a run waits for a correction, for longer than a line's tries would last" {
       () => hold_correction_lock(until),
       () => {
         scenarios.wait(1s)
-        run_id = admin().post("/runs", "").int_at("id")
+        run_id = start_run()
         scenarios.wait(28s)
         expect helpers.held(line) == "-"
         helpers.await_run(run_id)

@@ -3,8 +3,8 @@ import keys
 import random
 import server/scenarios { TestClient }
 import ./helpers {
-  Wanted, add_scene, admin, charges, complain, correct, day, held, order_line, run_during,
-  server_keys, sign_up, uphold, with_server,
+  Wanted, add_scene, charges, complain, correct, day, held, order_line, run_during, server_keys,
+  sign_up, uphold, with_server,
 }
 
 with scenarios

@@ -3,8 +3,8 @@ import keys
 import server/scenarios { TestClient }
 import server/test_db
 import ./helpers {
-  Wanted, add_scene, admin, charges, complain, correct, day, held, order_line, server_keys, sign_up,
-  uphold, with_server, withdraw,
+  Wanted, add_scene, admin, bills, charges, complain, correct, day, held, listed, order_line,
+  server_keys, sign_up, start_run, uphold, with_server, withdraw,
 }
 
 with scenarios
@@ -15,10 +15,6 @@ fn withdrawn_flags(scene: Int) -> List<Bool> {
     .at("items")
     .items()
     .map(picture => picture.at("is_withdrawn").bool())
-}
-
-fn due_cents(customer: TestClient) -> Int {
-  customer.get("/bills?first_day={day(0)}&last_day={day(0)}").int_at("items.0.due_cents")
 }
 
 test "a scene whose correction is refused can be taken off sale" {
@@ -47,10 +43,11 @@ test "a scene whose correction is refused can be taken off sale" {
     helpers.run()
     expect charges(bo).is_empty()
     expect ann.get("/lines/{line}/tiles").text_at("items.0.state") == "delivered"
-    expect held(line) == "1" and ann.get("/notes/1").body == note and due_cents(ann) == 100
+    expect held(line) == "1" and ann.get("/notes/1").body == note
+    expect listed(bills(ann, day(0), day(0)), "due_cents") == [100]
 
     uphold(complain(ann, line, 1, [1]))
-    expect due_cents(ann) == 0
+    expect listed(bills(ann, day(0), day(0)), "due_cents") == [0]
     expect correct(1, day(-45)).status() == 200 and withdrawn_flags(1) == [true, true]
   })
 }
@@ -74,7 +71,7 @@ test "once a scene is withdrawn, a run that's under way sends nothing more from 
     lines = [order_line(ann, [1]), order_line(ann, [2])]
     add_scene(day(-15), [1, 2])
     add_scene(day(-16), [1, 2])
-    run_id = admin().post("/runs", "").int_at("id")
+    run_id = start_run()
     scenarios.wait(delay)
     expect withdraw(1).status() == 200
     earlier = test_db.rows("select id from note").size
