@@ -82,7 +82,7 @@ pub fn fill_line(run_id: Int, line_id: Int, archive: Archive) -> Turn {
       else fail error.unavailable("the run was canceled")
     if proposal.is_empty() { return :done }
     if found.holds_back(proposal) { return :held_back }
-    if between_corrections(tx => confirm(edit tx, run_id, line_id, archive, found, proposal)) {
+    if between_scene_changes(tx => confirm(edit tx, run_id, line_id, archive, found, proposal)) {
       return :done
     }
   }
@@ -90,10 +90,10 @@ pub fn fill_line(run_id: Int, line_id: Int, archive: Archive) -> Turn {
 
 // Runs a transaction once no scene is being corrected or withdrawn. The wait uses none of the
 // line's tries.
-fn between_corrections(change: marks.Change<Tx, Bool>) -> Bool {
+fn between_scene_changes(change: marks.Change<Tx, Bool>) -> Bool {
   loop {
     outcome = db.transaction(tx => {
-      if scenes.hold_off_corrections(edit tx) { some(change(edit tx)) } else { none }
+      if scenes.hold_off_changes(edit tx) { some(change(edit tx)) } else { none }
     })
 
     if outcome is some(answer) { return answer }

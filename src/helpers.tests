@@ -3,14 +3,12 @@
 import json { Json }
 import keys { FakeKeys }
 import sql
-import tasks
 import time
 import server/db { Schema }
 import server/scenarios { Reply, TestClient, as_user, becomes_true, kill, start, wait }
 import server/test_db
 import ./database
 import ./main as server
-import ./scenes
 
 const admin_token: Str = "the admin's token for tests"
 
@@ -117,6 +115,9 @@ pub fn correct(scene: Int, taken_on: Str) -> Reply {
   admin().post("/scenes/{scene}/correct", json.object().put("taken_on", taken_on).finish())
 }
 
+// Corrects a scene to that `day`, and expects to succeed.
+pub fn move_scene(scene: Int, offset: Int) { expect correct(scene, day(offset)).status() == 200 }
+
 pub fn withdraw(scene: Int) -> Reply { admin().post("/scenes/{scene}/withdraw", "") }
 
 // Returns its id, without waiting for it.
@@ -131,35 +132,6 @@ pub fn failed_lines(run_id: Int, limit: Duration = 30m) -> List<Int> {
 
 pub fn await_run(id: Int) { expect failed_lines(id).is_empty() }
 pub fn run() { await_run(start_run()) }
-
-// Starts a run, and has `change` correct or withdraw a scene between the run's first plan and the
-// saving of it. Returns the run's `failed_lines`.
-pub fn run_during(change: concurrent fn()) -> List<Int> {
-  until = Clock.now() + 2s
-  (_, _, run_id) = tasks.all(
-    () => hold_off_corrections(until),
-    () => {
-      wait(200ms)
-      change()
-    },
-    () => {
-      wait(400ms)  // The change is queued by now, so the run gives way to it.
-      start_run()
-    },
-  )
-
-  // That's too soon for a line to have used up its tries.
-  failed_lines(run_id, limit: 5s)
-}
-
-fn hold_off_corrections(until: Moment) {
-  with db.Pool = db.new_pool(), db.Db = test_db.of_scene() {
-    db.transaction(tx => {
-      expect scenes.hold_off_corrections(edit tx)
-      while Clock.now() < until { _ = tx.one<Int>("select 1") }
-    })
-  }
-}
 
 // Returns the scene that the line holds for each tile, as in "1 - 2".
 pub fn held(line: Int) -> Text {

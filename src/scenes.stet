@@ -66,14 +66,20 @@ fn register(staff: Staff<Text>, edit tx: Tx, new: NewScene) -> Created<Scene> {
 type StorableDate = Date where it.year >= 1, "must be in the year 1 or later"
 data Correction is Json { taken_on: StorableDate }
 
-// A correction or a withdrawal conflicts with the notes that are saved meanwhile, so a run could
-// make it lose every try. This lock has the run give way. No rule depends on it.
-const correction_lock: Sql = "hashtext(current_schema() || '.correction')"
+// A change to a scene is a correction or a withdrawal. It conflicts with the notes that are saved
+// meanwhile, so a run could make it lose every try. This lock has the run give way, and no rule
+// depends on it. Its key dates from before withdrawals, and has to match that of older builds.
+const scene_change_lock: Sql = "hashtext(current_schema() || '.correction')"
 
-// Keeps corrections waiting until the transaction ends, or returns false if one is under way. It
-// doesn't queue, or it would get in ahead of that correction's next try.
-pub fn hold_off_corrections(edit tx: Tx) -> Bool {
-  row.required(tx.execute_one<Bool>("select pg_try_advisory_xact_lock_shared({correction_lock})"))
+// Waits for any note that's being saved. Runs then save nothing until the transaction ends.
+pub fn hold_off_runs(edit tx: Tx) {
+  tx.execute("select pg_advisory_xact_lock({scene_change_lock})")
+}
+
+// Keeps changes to scenes waiting until the transaction ends, or returns false if one is under way.
+// It doesn't queue, or it would get in ahead of that change's next try.
+pub fn hold_off_changes(edit tx: Tx) -> Bool {
+  row.required(tx.execute_one<Bool>("select pg_try_advisory_xact_lock_shared({scene_change_lock})"))
 }
 
 fn correct(staff: Staff<Text>, edit tx: Tx, id: Int, new: Correction) -> Scene {
@@ -82,7 +88,7 @@ fn correct(staff: Staff<Text>, edit tx: Tx, id: Int, new: Correction) -> Scene {
   scene = error.found(tx.find<Scene>(scenes, id))
   if scene.taken_on == new.taken_on { return scene }
 
-  tx.execute("select pg_advisory_xact_lock({correction_lock})")
+  hold_off_runs(edit tx)
   if first_unsuited_line(staff, edit tx, id, new.taken_on) is some(line_id) {
     fail error.conflict(
       "Line {line_id} holds this scene, and that day is outside its dates or its spread. To take the scene off sale, send POST /scenes/{id}/withdraw.",
@@ -113,7 +119,7 @@ fn first_unsuited_line(staff: Staff<Text>, edit tx: Tx, scene_id: Int, day: Date
 // Takes all of the scene's pictures off sale. Lines that hold them keep them.
 fn withdraw(staff: Staff<Text>, edit tx: Tx, id: Int) -> Scene {
   scene = error.found(tx.find<Scene>(access.scenes(staff), id))
-  tx.execute("select pg_advisory_xact_lock({correction_lock})")
+  hold_off_runs(edit tx)
   tx.execute("""
     update {access.pictures(staff)} set is_withdrawn = true where scene_id = {id} and not is_withdrawn
     """)

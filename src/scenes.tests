@@ -1,8 +1,8 @@
 import keys
 import tasks
 import server/scenarios
-import server/test_db
 import ./helpers { admin, scene_body, server_keys, sign_up, start_run, with_server }
+import ./staging { hold_lock }
 
 with scenarios
 with Keys, keys.KeyChecks = server_keys()
@@ -41,23 +41,13 @@ test "a scene that can't be right is refused" {
   })
 }
 
-// Stands in for a correction of a scene that very many lines hold.
-fn hold_correction_lock(until: Moment) {
-  with db.Pool = db.new_pool(), db.Db = test_db.of_scene() {
-    db.transaction(tx => {
-      tx.execute("select pg_advisory_xact_lock({correction_lock})")
-      while Clock.now() < until { _ = tx.one<Int>("select 1") }
-    })
-  }
-}
-
 test "a run waits for a correction, for longer than a line's tries would last" {
   with_server(() => {
     line = helpers.order_line(sign_up("ann"), [1])
     helpers.add_scene("2027-03-01", [1])
-    until = Clock.now() + 30s
     _ = tasks.all(
-      () => hold_correction_lock(until),
+      // This stands in for a correction of a scene that very many lines hold.
+      () => hold_lock(30s, :scene_change),
       () => {
         scenarios.wait(1s)
         run_id = start_run()
@@ -68,5 +58,29 @@ test "a run waits for a correction, for longer than a line's tries would last" {
     )
 
     expect helpers.held(line) == "1"
+  })
+}
+
+test "a change to a scene waits for a note that's being saved, and a run then gives way to it" {
+  is_withdrawal = each(false, true)
+  with_server(() => {
+    line = helpers.order_line(sign_up("ann"), [1])
+    helpers.add_scene("2027-03-01", [1])
+    saved_at = Clock.now() + 2s
+    (_, _, run_id) = tasks.all(
+      () => hold_lock(2s, :note),
+      () => {
+        scenarios.wait(200ms)
+        reply = if is_withdrawal { helpers.withdraw(1) } else { helpers.correct(1, "2027-01-01") }
+        expect reply.status() == 200 and Clock.now() >= saved_at
+      },
+      () => {
+        scenarios.wait(400ms)
+        start_run()
+      },
+    )
+
+    helpers.await_run(run_id)
+    expect helpers.held(line) == "-"
   })
 }

@@ -1,14 +1,77 @@
-// When a line that's owed a replacement waits for a scene that's corrected during a run.
+// Who waits for a scene that's corrected during a run.
 import keys
 import random
 import server/scenarios { TestClient }
 import ./helpers {
-  Wanted, add_scene, charges, complain, correct, day, held, order_line, run_during, server_keys,
+  Wanted, add_scene, charges, complain, day, held, move_scene, order_line, past_dates, server_keys,
   sign_up, uphold, with_server,
 }
+import ./staging { before_first_save, begin_run, run_during, try_line }
 
 with scenarios
 with Keys, keys.KeyChecks = server_keys()
+
+test "a scene that's corrected after an exclusive line's turn doesn't go to a later line" {
+  first_date = each(-25, -15)  // The second is corrected away and back.
+  with_server(() => {
+    exclusive = order_line(sign_up("ann"), [1], Wanted { ..past_dates(), exclusive_days: 1 })
+    ordinary = order_line(sign_up("bo"), [1, 2])
+    helpers.run()
+    add_scene(day(first_date), [1])
+    add_scene(day(-16), [2])
+    move_scene(2, -15)  // A correction from before the run doesn't hold a scene back.
+
+    archive = begin_run()
+    move_scene(1, -25)
+    expect try_line(exclusive, archive) == :done
+    move_scene(1, -15)
+    move_scene(2, -15)  // Nor does giving it the date that it has.
+    expect try_line(ordinary, archive) == :done
+    expect held(ordinary) == "- 2"
+
+    helpers.run()
+    expect held(exclusive) == "1" and held(ordinary) == "- 2"
+  })
+}
+
+test "a line isn't billed for new ground while a corrected scene could replace its tile" {
+  (first_date, is_mid_plan) = each((-18, false), (-25, false), (-25, true))
+  with_server(() => {
+    ann = sign_up("ann")
+    line = order_line(ann, [1, 2], Wanted { ..past_dates(), max_spread_days: 1 })
+    add_scene(day(-18), [1])
+    helpers.run()
+    uphold(complain(ann, line, 1, [1]))
+    add_scene(day(-12), [2])
+    add_scene(day(first_date), [1])
+
+    archive = begin_run()
+    if not is_mid_plan { move_scene(3, -17) }
+    expect before_first_save(() => try_line(line, archive), () => move_scene(3, -17)) == :held_back
+    expect held(line) == "- -"
+
+    helpers.run()
+    expect held(line) == "3 -" and charges(ann) == [100, 0]
+  })
+}
+
+test "a replacement doesn't wait for a corrected scene that's of other tiles or dates" {
+  with_server(() => {
+    ann = sign_up("ann")
+    line = order_line(ann, [1], Wanted { ..past_dates(), max_spread_days: 1 })
+    add_scene(day(-18), [1])
+    helpers.run()
+    uphold(complain(ann, line, 1, [1]))
+    add_scene(day(-12), [1])
+    add_scene(day(-12), [2])
+
+    archive = begin_run()
+    move_scene(1, -9)
+    move_scene(3, -13)
+    expect try_line(line, archive) == :done
+    expect held(line) == "2"
+  })
+}
 
 fn ann_terms() -> Wanted {
   Wanted { first_day: day(-20), last_day: day(10), max_spread_days: 2, exclusive_days: 30 }
@@ -29,7 +92,7 @@ fn owed_customer(columns: [Int], sent: [Int]) -> TestClient {
 // The scene is corrected while Ann's line is planned, or else before her turn.
 fn run_with_correction(scene: Int, offset: Int, is_mid_plan: Bool) -> List<Int> {
   if not is_mid_plan { add_scene(day(0), [99]) }
-  run_during(() => expect correct(scene, day(offset)).status() == 200)
+  run_during(() => move_scene(scene, offset))
 }
 
 type Flaw = sound | cloudy | blurred | had_by_another | withdrawn
@@ -43,7 +106,7 @@ fn add_flawed_scene(id: Int, offset: Int, columns: [Int], flaw: Flaw) {
     add_scene(day(-25), columns + [100 + id])
     _ = order_line(sign_up("di"), [100 + id])
     helpers.run()
-    expect correct(id, day(offset)).status() == 200
+    move_scene(id, offset)
   } else {
     add_scene(day(offset), columns, cloud, sharpness)
   }

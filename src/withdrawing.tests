@@ -6,6 +6,7 @@ import ./helpers {
   Wanted, add_scene, admin, bills, charges, complain, correct, day, held, listed, order_line,
   server_keys, sign_up, start_run, uphold, with_server, withdraw,
 }
+import ./staging { run_during }
 
 with scenarios
 with Keys, keys.KeyChecks = server_keys()
@@ -58,7 +59,7 @@ test "if a scene is withdrawn before a plan is saved, the same run sends another
     line = order_line(ann, [1])
     add_scene(day(-15), [1])
     add_scene(day(-16), [1])
-    expect helpers.run_during(() => expect withdraw(1).status() == 200).is_empty()
+    expect run_during(() => expect withdraw(1).status() == 200).is_empty()
     expect held(line) == "2" and charges(ann) == [100]
   })
 }
