@@ -2,8 +2,9 @@ import keys
 import tasks
 import server/scenarios
 import ./helpers {
-  Wanted, add_scene, admin, charges, held, order_line, server_keys, sign_up, start_run, with_server,
+  Wanted, add_scene, admin, charges, held, order_line, server_keys, sign_up, with_server,
 }
+import ./staging { race_run }
 
 with scenarios
 with Keys, keys.KeyChecks = server_keys()
@@ -152,14 +153,12 @@ test "a replacement comes before new ground even if it needs a retake" {
 }
 
 test "when a decision races a run, nobody is sent the picture after it's upheld" {
-  delay = 20ms * each(0..=16)
   with_server(() => {
     ann = served_customer()
     _ = helpers.complain(ann, 1, 1, [2])
     bo = sign_up("bo")
     line = order_line(bo, [2])
-    run_id = start_run()
-    scenarios.wait(delay)
+    run_id = race_run()
     helpers.decide(1, :uphold)
     when_upheld = held(line)
     helpers.await_run(run_id)
@@ -169,13 +168,11 @@ test "when a decision races a run, nobody is sent the picture after it's upheld"
 }
 
 test "if a picture is withdrawn while a line is planned, the same run sends another" {
-  delay = 10ms * each(0..=30)
   with_server(() => {
     _ = helpers.complain(served_customer(), 1, 1, [2])
     add_scene("2027-02-10", [2])
     line = order_line(sign_up("bo"), [1, 2])
-    run_id = start_run()
-    scenarios.wait(delay)
+    run_id = race_run()
     helpers.decide(1, :uphold)
     when_upheld = held(line)
     helpers.await_run(run_id)
@@ -184,13 +181,11 @@ test "if a picture is withdrawn while a line is planned, the same run sends anot
 }
 
 test "if a tile is reopened while its line is planned, its replacement still comes first" {
-  delay = 10ms * each(0..=30)
   with_server(() => {
     ann = complaining_customer([1, 2], sent: [1])
     add_scene(ten_days_ago, [2])
     add_scene(yesterday, [1])
-    run_id = start_run()
-    scenarios.wait(delay)
+    run_id = race_run()
     helpers.decide(1, :uphold)
     was_filled_first = held(1) == "- 2"
     helpers.await_run(run_id)

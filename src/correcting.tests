@@ -4,8 +4,9 @@ import tasks
 import server/scenarios { Reply, TestClient }
 import ./helpers {
   Wanted, add_scene, admin, bills, charges, complain, correct, day, held, order_line, past_dates,
-  server_keys, sign_up, start_run, uphold, with_server,
+  server_keys, sign_up, uphold, with_server,
 }
+import ./staging { race_run }
 
 with scenarios
 with Keys, keys.KeyChecks = server_keys()
@@ -208,13 +209,11 @@ test "a closed line stands in a correction's way, but not with pictures that it 
 }
 
 test "once a scene is corrected, a run that's under way sends nothing under its old date" {
-  delay = 20ms * each(0..=25)
   with_server(() => {
     ann = sign_up("ann")
     lines = [order_line(ann, [1]), order_line(ann, [1])]
     add_scene(day(-15), [1])
-    run_id = start_run()
-    scenarios.wait(delay)
+    run_id = race_run()
     expect correct(1, day(-14)).status() == 200
     earlier = charges(ann).size
     helpers.await_run(run_id)
@@ -228,12 +227,10 @@ test "once a scene is corrected, a run that's under way sends nothing under its 
 }
 
 test "of a delivery and a correction that would put it outside its line's dates, only one is made" {
-  delay = 10ms * each(0..=30)
   with_server(() => {
     line = order_line(sign_up("ann"), [1], past_dates())
     add_scene(day(-15), [1])
-    run_id = start_run()
-    scenarios.wait(delay)
+    run_id = race_run()
     status = correct(1, day(-5)).status()
     helpers.await_run(run_id)
     expect (status, held(line)) is (200, "-") | (409, "1")

@@ -3,8 +3,9 @@ import tasks
 import server/scenarios { TestClient }
 import ./helpers {
   Wanted, add_scene, admin, bills, charges, close, complain, day, held, order_line, past_dates,
-  refunds, server_keys, sign_up, start_run, uphold, with_server,
+  refunds, server_keys, sign_up, uphold, with_server,
 }
+import ./staging { race_run }
 
 with scenarios
 with Keys, keys.KeyChecks = server_keys()
@@ -123,7 +124,6 @@ test "a canceled line is credited once it's closed, even at a price of nothing" 
 }
 
 test "when closes race a run, each tile is either replaced or credited once" {
-  delay = 10ms * each(0..=30)
   with_server(() => {
     ann = sign_up("ann")
     line = order_line(ann, [1, 2, 3], Wanted { max_spread_days: 1 })
@@ -131,8 +131,7 @@ test "when closes race a run, each tile is either replaced or credited once" {
     helpers.run()
     uphold(complain(ann, line, 1, [1]))
     add_scene(day(-1), [1, 2, 3])
-    run_id = start_run()
-    scenarios.wait(delay)
+    run_id = race_run()
     credited = tasks.map_index(3, _ => close(ann, line).int_at("tiles.credited"))
     helpers.await_run(run_id)
     if credited == [0, 0, 0] {
@@ -145,6 +144,7 @@ test "when closes race a run, each tile is either replaced or credited once" {
 }
 
 test "when a close races a decision, the tile is credited once" {
+  // A request takes about 20 ms or more, so at each of these delays the two overlap.
   (delay, late) = (2ms * each(0..=5), each(0, 1))
   with_server(() => {
     ann = sign_up("ann")

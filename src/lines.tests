@@ -1,9 +1,8 @@
 import keys
 import tasks
 import server/scenarios
-import ./helpers {
-  add_scene, admin, charges, held, order_line, server_keys, sign_up, start_run, with_server,
-}
+import ./helpers { add_scene, admin, charges, held, order_line, server_keys, sign_up, with_server }
+import ./staging { race_run }
 
 with scenarios
 with Keys, keys.KeyChecks = server_keys()
@@ -29,13 +28,11 @@ test "a canceled line is billed no more, and still gets its replacements" {
 }
 
 test "when a cancel races a run, the tile is either canceled or billed" {
-  delay = each(0ms, 10ms, 20ms, 40ms, 80ms, 160ms)
   with_server(() => {
     ann = sign_up("ann")
     line = order_line(ann, [1])
     add_scene("2027-02-10", [1])
-    run_id = start_run()
-    scenarios.wait(delay)
+    run_id = race_run()
     is_canceled = ann.post("/lines/{line}/cancel", "").int_at("tiles.canceled") == 1
     helpers.await_run(run_id)
     expect charges(ann).sum() == if is_canceled { 0 } else { 100 }

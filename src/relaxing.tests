@@ -6,6 +6,7 @@ import ./helpers {
   Wanted, add_scene, admin, charges, complain, day, held, order_line, past_dates, relax,
   server_keys, sign_up, start_run, uphold, with_server,
 }
+import ./staging { race_run }
 
 with scenarios
 with Keys, keys.KeyChecks = server_keys()
@@ -134,7 +135,6 @@ test "when a line is relaxed several ways at once, none of them is lost" {
 }
 
 test "if a line is relaxed while it's planned, its replacement still comes first" {
-  delay = 10ms * each(0..=30)
   with_server(() => {
     ann = sign_up("ann")
     line = order_line(ann, [1, 2], Wanted { ..past_dates(), max_spread_days: 1 })
@@ -143,8 +143,7 @@ test "if a line is relaxed while it's planned, its replacement still comes first
     uphold(complain(ann, line, 1, [1]))
     add_scene(day(-12), [2])
     add_scene(day(-1), [1])
-    run_id = start_run()
-    scenarios.wait(delay)
+    run_id = race_run()
     was_filled_first = relax(ann, line, `{"last_day":"2027-03-31"}`).int_at("tiles.delivered") == 1
     helpers.await_run(run_id)
     expect held(line) == if was_filled_first { "- 2" } else { "3 -" }

@@ -5,6 +5,7 @@ import ./helpers {
   Wanted, add_scene, await_run, charges, held, order_line, server_keys, sign_up, start_run,
   with_server,
 }
+import ./staging { race_run }
 
 with scenarios
 with Keys, keys.KeyChecks = server_keys()
@@ -64,15 +65,13 @@ test "when customers race for a scene, only one gets it" {
 }
 
 test "a scene that's registered during a run goes to an exclusive line first" {
-  delay = 10ms * each(0..=30)
   with_server(() => {
     (ann, bo) = (sign_up("ann"), sign_up("bo"))
     exclusive = order_line(ann, [2], Wanted { exclusive_days: 3 })
     _ = order_line(bo, [1])
     ordinary = order_line(bo, [1, 2])
     add_scene("2027-03-01", [1])
-    run_id = start_run()
-    scenarios.wait(delay)
+    run_id = race_run()
     add_scene("2027-03-01", [2])
     await_run(run_id)
     helpers.run()

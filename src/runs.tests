@@ -4,6 +4,7 @@ import ./helpers {
   Wanted, add_scene, admin, await_run, charges, failed_lines, held, order_line, server_keys,
   sign_up, with_server,
 }
+import ./staging { race_run }
 
 with scenarios
 with Keys, keys.KeyChecks = server_keys()
@@ -154,14 +155,13 @@ test "a line only loses its turn if it keeps failing itself" (lucks: [Luck; 4]) 
 }
 
 test "no line loses its turn to an outage" {
-  (delay, outage) = (20ms * each(0..=5), each(10s, 2m))
+  outage = each(10s, 2m)
   set_time_limit(5m)
   with_server(() => {
     exclusive = order_line(sign_up("ann"), [1], Wanted { exclusive_days: 1 })
     ordinary = order_line(sign_up("bo"), [1])
     add_scene("2027-03-01", [1])
-    run_id = helpers.start_run()
-    scenarios.wait(delay)
+    run_id = race_run(step: 20ms)
     scenarios.set_peer("sql", :down)
     scenarios.wait(outage)
     scenarios.set_peer("sql", :ok)

@@ -1,12 +1,16 @@
-// Has something change while a run is under way.
+// Has something change while a run is under way. Use `run_during` if a test needs the change at one
+// exact point, and `race_run` if its rule has to hold whenever the change comes.
 import error
 import tasks
 import server/db
+import server/row
 import server/scenarios { wait }
 import server/test_db
 import ./filling { Archive, Turn }
 import ./helpers
 import ./scenes
+
+// ## At one point
 
 pub type Holder = note | scene_change
 
@@ -64,4 +68,28 @@ pub fn begin_run() -> Archive {
 
 pub fn try_line(line: Int, archive: Archive) -> Turn {
   with db.Pool = db.new_pool(), db.Db = test_db.of_scene() { filling.fill_line(1, line, archive) }
+}
+
+// ## At every moment
+
+// Starts a run, and returns its id partway through it. The test is repeated with each `step` of the
+// run gone by, from none until it has finished, so it covers the run however long that takes.
+pub fn race_run(step: Duration = 10ms) -> Int {
+  with db.Pool = db.new_pool(), db.Db = test_db.of_scene() {
+    // Connecting takes longer than a step, so it's done first. A statement then fits within one.
+    expect count_unfinished_runs() == 0
+    run_id = helpers.start_run()
+
+    // At each step, one run of the test returns and another goes on.
+    while each(false, true) {
+      (unfinished, _) = tasks.all(() => count_unfinished_runs(), () => wait(step))
+      if unfinished == 0 { break }
+    }
+
+    run_id
+  }
+}
+
+fn count_unfinished_runs() -> Int {
+  row.required(db.one<Int>(db.unchecked("select count(*) from run where finished_at is null")))
 }

@@ -4,9 +4,9 @@ import server/scenarios { TestClient }
 import server/test_db
 import ./helpers {
   Wanted, add_scene, admin, bills, charges, complain, correct, day, held, listed, order_line,
-  server_keys, sign_up, start_run, uphold, with_server, withdraw,
+  server_keys, sign_up, uphold, with_server, withdraw,
 }
-import ./staging { run_during }
+import ./staging { race_run, run_during }
 
 with scenarios
 with Keys, keys.KeyChecks = server_keys()
@@ -65,15 +65,13 @@ test "if a scene is withdrawn before a plan is saved, the same run sends another
 }
 
 test "once a scene is withdrawn, a run that's under way sends nothing more from it" {
-  delay = 10ms * each(0..=50)
   set_time_limit(5m)
   with_server(() => {
     ann = sign_up("ann")
     lines = [order_line(ann, [1]), order_line(ann, [2])]
     add_scene(day(-15), [1, 2])
     add_scene(day(-16), [1, 2])
-    run_id = start_run()
-    scenarios.wait(delay)
+    run_id = race_run()
     expect withdraw(1).status() == 200
     earlier = test_db.rows("select id from note").size
     helpers.await_run(run_id)
