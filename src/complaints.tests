@@ -2,7 +2,8 @@ import keys
 import tasks
 import server/scenarios
 import ./helpers {
-  Wanted, add_scene, admin, charges, held, order_line, server_keys, sign_up, with_server,
+  Wanted, add_scene, admin, charges, day, deliveries, held, order_line, past_dates, server_keys,
+  sign_up, with_server,
 }
 import ./staging { race_run }
 
@@ -91,6 +92,23 @@ test "a replacement keeps to the spread, and a late decision leaves a retake alo
     helpers.run()
     helpers.decide(2, :uphold)
     expect held(1) == "2 3 -" and charges(ann) == [200, 0]
+  })
+}
+
+test "an expired line isn't a gap, but gets a replacement from within its dates" {
+  with_server(() => {
+    ann = sign_up("ann")
+    line = order_line(ann, [1], past_dates())
+    add_scene(day(-15), [1], 5, 80)
+    helpers.run()
+    helpers.uphold(helpers.complain(ann, line, 1, [1]))
+    expect ann.get("/lines/{line}").text_at("status") == "expired"
+    expect admin().get("/gaps").int_at("items.size") == 0
+
+    for offset in [-10, -9] { add_scene(day(offset), [1], 5, 80) }
+    helpers.run()
+    expect deliveries(2) == ["replacement from 2"] and charges(ann) == [100, 0]
+    expect ann.get("/lines/{line}").text_at("status") == "complete"
   })
 }
 

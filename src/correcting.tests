@@ -3,8 +3,8 @@ import keys
 import tasks
 import server/scenarios { Reply, TestClient }
 import ./helpers {
-  Wanted, add_scene, admin, bills, charges, complain, correct, day, held, order_line, past_dates,
-  server_keys, sign_up, uphold, with_server,
+  Wanted, add_scene, admin, bills, charges, complain, correct, current_dates, day, held, order_line,
+  past_dates, server_keys, sign_up, uphold, with_server,
 }
 import ./staging { race_run }
 
@@ -99,7 +99,7 @@ fn first_gap() -> (Text, Int) {
 
 test "a gap's deadline follows a correction at once" {
   with_server(() => {
-    terms = Wanted { first_day: day(-20), last_day: day(10), max_spread_days: 5 }
+    terms = Wanted { ..current_dates(), max_spread_days: 5 }
     _ = order_line(sign_up("ann"), [1, 2], terms)
     add_scene(day(-3), [1])
     helpers.run()

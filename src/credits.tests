@@ -2,8 +2,8 @@ import keys
 import tasks
 import server/scenarios { TestClient }
 import ./helpers {
-  Wanted, add_scene, admin, bills, charges, close, complain, day, held, order_line, past_dates,
-  refunds, server_keys, sign_up, uphold, with_server,
+  Wanted, add_scene, admin, bills, charges, close, complain, current_dates, day, held, order_line,
+  past_dates, refunds, server_keys, sign_up, uphold, with_server,
 }
 import ./staging { race_run }
 
@@ -19,7 +19,7 @@ fn totals(client: TestClient, on: Str) -> List<Int> {
 test "a closed line is credited for the tiles that it has lost, and for those that it loses later" {
   with_server(() => {
     (ann, bo, operator) = (sign_up("ann"), sign_up("bo"), sign_up("olga", "operator"))
-    line = order_line(ann, [1, 2, 3, 4], Wanted { ..past_dates(), last_day: day(10) })
+    line = order_line(ann, [1, 2, 3, 4], current_dates())
     add_scene(day(-15), [1, 2, 3])
     helpers.run()
     uphold(complain(ann, line, 1, [2, 1]))

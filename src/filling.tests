@@ -2,8 +2,8 @@ import keys
 import server/scenarios
 import server/test_db
 import ./helpers {
-  Wanted, add_scene, charges, day, held, move_scene, order_line, past_dates, server_keys, sign_up,
-  with_server,
+  Wanted, add_scene, charges, current_dates, day, held, move_scene, order_line, past_dates,
+  server_keys, sign_up, with_server,
 }
 import ./staging { before_first_save, begin_run, try_line }
 
@@ -133,4 +133,23 @@ test "a line's turn loads just the pictures that it may be sent" (
 test "a line's turn loads nothing if its only picture can't be sent, whatever the reason" {
   set_time_limit(5m)
   expect_only_usable_scenes_loaded([each(Fate.all)], each(false, true))
+}
+
+// The search goes one way for up to 20 scenes that the line isn't barred from, and another for
+// more.
+test "a line that's barred from one scene is filled from all of the others" {
+  count = each(20, 21, 22)
+  with_server(() => {
+    (ann, columns) = (sign_up("ann"), List.filled_by(count, i => 10 + i))
+    add_scene(day(-15), columns + [99], 5, 80)
+    exclusive = order_line(sign_up("bo"), [99], Wanted { ..current_dates(), exclusive_days: 30 })
+    helpers.run()
+    expect held(exclusive) == "1"
+
+    for column in columns { add_scene(day(-15), [column], 5, 80) }
+    line = order_line(ann, columns, current_dates())
+    helpers.run()
+    expect held(line) == List.filled_by(count, i => "{2 + i}").join(" ")
+    expect charges(ann) == [100 * count]
+  })
 }

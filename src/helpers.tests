@@ -27,7 +27,7 @@ pub fn with_server(scene: fn()) {
   })
 }
 
-fn with_token(name: Str, token: Str) -> TestClient {
+pub fn with_token(name: Str, token: Str) -> TestClient {
   as_user(name).with_header("authorization", "Bearer {token}")
 }
 
@@ -97,6 +97,9 @@ pub fn day(offset: Int) -> Text {
 // From 20 days ago to 10 days ago.
 pub fn past_dates() -> Wanted { Wanted { first_day: day(-20), last_day: day(-10) } }
 
+// From 20 days ago to 10 days ahead.
+pub fn current_dates() -> Wanted { Wanted { first_day: day(-20), last_day: day(10) } }
+
 // Time passes quickest while the server is off.
 pub fn pass_days(days: Int) {
   kill()
@@ -149,6 +152,14 @@ pub fn listed(page: Reply, field: Str) -> List<Int> {
 
 // Returns what each of the customer's delivery notes cost.
 pub fn charges(customer: TestClient) -> List<Int> { listed(customer.get("/notes"), "cents") }
+
+// Describes the deliveries on a note, as in "first from 2".
+pub fn deliveries(note_id: Int) -> List<Text> {
+  json.parse(admin().get("/notes/{note_id}").body)
+    .at("deliveries")
+    .items()
+    .map(sent => "{sent.at("kind").text()} from {sent.at("picture").at("scene_id").int()}")
+}
 
 // Returns what each credit note gave back.
 pub fn refunds(client: TestClient, query: Str = "") -> List<Int> {

@@ -4,7 +4,7 @@ import keys
 import random { Rng }
 import time { Date }
 import server/scenarios { Reply, TestClient }
-import ./helpers { admin, listed, server_keys, sign_up, start_run, with_server }
+import ./helpers { admin, listed, relax, server_keys, sign_up, start_run, with_server }
 import ./ledger {
   Bill, Complaint, Credit, Gap, Ledger, Line, Note, Quality, Relaxation, Scene, Slot, Terms, after,
 }

@@ -61,6 +61,22 @@ test "an order that's repeated with its key gets the first reply, whatever fails
   })
 }
 
+test "a refused order doesn't use up its key" {
+  helpers.with_new_server(() => {
+    ann = sign_up("ann").with_header("idempotency-key", "k")
+    stranger = helpers.with_token("stranger", "unknown").with_header("idempotency-key", "k")
+    body = order_body("farm", [1], helpers.current_dates())
+    expect stranger.post("/orders", body).status() == 401
+    early = ann.post("/orders", body)
+    expect early.status() == 409 and early.text_at("code") == "no_tariff"
+
+    expect admin().put("/tariff", `{"tile_cents":100,"exclusive_day_cents":10}`).status() == 200
+    (placed, repeated) = (ann.post("/orders", body), ann.post("/orders", body))
+    expect placed.status() == 201 and repeated.status() == 201 and repeated.body == placed.body
+    expect ann.get("/orders").int_at("items.size") == 1
+  })
+}
+
 test "an order that can't be right is refused" {
   with_server(() => {
     ann = sign_up("ann")

@@ -3,8 +3,8 @@ import keys
 import random
 import server/scenarios { TestClient }
 import ./helpers {
-  Wanted, add_scene, charges, complain, day, held, move_scene, order_line, past_dates, server_keys,
-  sign_up, uphold, with_server,
+  Wanted, add_scene, charges, complain, current_dates, day, held, move_scene, order_line,
+  past_dates, server_keys, sign_up, uphold, with_server,
 }
 import ./staging { before_first_save, begin_run, run_during, try_line }
 
@@ -73,19 +73,19 @@ test "a replacement doesn't wait for a corrected scene that's of other tiles or 
   })
 }
 
-fn ann_terms() -> Wanted {
-  Wanted { first_day: day(-20), last_day: day(10), max_spread_days: 2, exclusive_days: 30 }
+fn exclusive_terms() -> Wanted {
+  Wanted { ..current_dates(), max_spread_days: 2, exclusive_days: 30 }
 }
 
-// Line 1 is Cy's, and goes first in a run once a scene has tile 99. Line 2 is Ann's, which was sent
-// `sent` from scene 1, 15 days ago, and has lost tile 1.
-fn owed_customer(columns: [Int], sent: [Int]) -> TestClient {
+// Line 1 is Cy's, and goes first in a run once a scene has tile 99. Ann's lines start at line 2.
+// Each was sent `sent` from scene 1, 15 days ago, and has lost tile 1.
+fn owed_customer(columns: [Int], sent: [Int], terms: Wanted, line_count: Size = 1) -> TestClient {
   _ = order_line(sign_up("cy"), [99], Wanted { exclusive_days: 1 })
   ann = sign_up("ann")
-  _ = order_line(ann, columns, ann_terms())
+  lines = List.filled_by(line_count, _ => order_line(ann, columns, terms))
   add_scene(day(-15), sent)
   helpers.run()
-  uphold(complain(ann, 2, 1, [1]))
+  for line in lines { uphold(complain(ann, line, 1, [1])) }
   ann
 }
 
@@ -128,7 +128,7 @@ test "a replacement doesn't wait for a corrected scene that the line can't be se
   flaw: Flaw = each(:cloudy, :blurred, :had_by_another, :withdrawn)
   is_mid_plan = each(false, true)
   with_server(() => {
-    (ann, bo) = (owed_customer([1], sent: [1]), sign_up("bo"))
+    (ann, bo) = (owed_customer([1], sent: [1], terms: exclusive_terms()), sign_up("bo"))
     add_flawed_scene(2, -13, [1], flaw)
     add_scene(day(-14), [1, 2])
     _ = order_line(bo, [2])
@@ -141,7 +141,7 @@ test "a replacement doesn't wait for a corrected scene that the line can't be se
 test "a replacement doesn't wait for a corrected scene that's too far from what the line holds" {
   is_mid_plan = each(false, true)
   with_server(() => {
-    _ = owed_customer([1, 2], sent: [1, 2])
+    _ = owed_customer([1, 2], sent: [1, 2], terms: exclusive_terms())
     add_scene(day(-14), [1])
     add_scene(day(-11), [1])
     expect run_with_correction(3, -12, is_mid_plan).is_empty() and held(2) == "2 1"
@@ -151,7 +151,7 @@ test "a replacement doesn't wait for a corrected scene that's too far from what 
 test "a line that waits for a corrected scene is listed, and ordinary lines don't wait for it" {
   is_mid_plan = each(false, true)
   with_server(() => {
-    (ann, bo) = (owed_customer([1], sent: [1]), sign_up("bo"))
+    (ann, bo) = (owed_customer([1], sent: [1], terms: exclusive_terms()), sign_up("bo"))
     add_scene(day(-14), [1, 2])
     add_scene(day(-13), [1])
     ordinary = order_line(bo, [2])
@@ -165,11 +165,35 @@ test "a line that waits for a corrected scene is listed, and ordinary lines don'
 
 test "a line is listed if its only replacement is in the corrected scene" {
   with_server(() => {
-    _ = owed_customer([1], sent: [1])
+    _ = owed_customer([1], sent: [1], terms: exclusive_terms())
     add_scene(day(-25), [1])
     expect run_with_correction(2, -12, is_mid_plan: false) == [2] and held(2) == "-"
     helpers.run()
     expect held(2) == "2"
+  })
+}
+
+test "a line with no spread takes its replacement from another scene, and doesn't wait" {
+  with_server(() => {
+    ann = owed_customer([1], sent: [1], terms: current_dates())
+    for offset in [-14, -13] { add_scene(day(offset), [1], 5, 80) }
+    expect run_with_correction(3, -12, is_mid_plan: false).is_empty()
+    expect last_delivery(ann) == ("replacement", 2, day(-14)) and charges(ann) == [100, 0]
+  })
+}
+
+test "each line that waits is listed, and one that's owed nothing does without the scene" {
+  with_server(() => {
+    terms = Wanted { ..current_dates(), max_spread_days: 2 }
+    ann = owed_customer([1], sent: [1], terms: terms, line_count: 2)
+    for offset in [-14, -13] { add_scene(day(offset), [1], 5, 80) }
+    new = order_line(sign_up("bo"), [1], terms)
+    expect run_with_correction(3, -12, is_mid_plan: false) == [2, 3]
+    expect charges(ann) == [100, 100] and held(new) == "2"
+
+    helpers.run()
+    expect held(2) == "3" and held(3) == "3" and charges(ann) == [100, 100, 0, 0]
+    expect held(new) == "2"
   })
 }
 
@@ -182,7 +206,7 @@ test "a line waits, and is listed, just when the next run will send it the corre
   sent = [1] + rng.sample([2, 3], rng.between(0, 2))
   (corrected, is_mid_plan) = (rng.between(2, 4), rng.chance(0.5))
   with_server(() => {
-    _ = owed_customer([1, 2, 3], sent)
+    _ = owed_customer([1, 2, 3], sent, exclusive_terms())
     flaws = List.filled_by(3, _ => if rng.chance(0.7) { :sound } else { Flaw.all[rng.below(5)] })
     offsets = rng.sample([-19, -18, -17, -16, -14, -13, -12, -11], 4)
     for i, flaw in flaws.sorted_by(flaw => flaw != :had_by_another) {

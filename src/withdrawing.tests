@@ -3,8 +3,8 @@ import keys
 import server/scenarios { TestClient }
 import server/test_db
 import ./helpers {
-  Wanted, add_scene, admin, bills, charges, complain, correct, day, held, listed, order_line,
-  server_keys, sign_up, uphold, with_server, withdraw,
+  Wanted, add_scene, admin, bills, charges, complain, correct, current_dates, day, deliveries, held,
+  listed, order_line, server_keys, sign_up, uphold, with_server, withdraw,
 }
 import ./staging { race_run, run_during }
 
@@ -21,7 +21,7 @@ fn withdrawn_flags(scene: Int) -> List<Bool> {
 test "a scene whose correction is refused can be taken off sale" {
   with_server(() => {
     (operator, ann, bo) = (sign_up("olga", "operator"), sign_up("ann"), sign_up("bo"))
-    terms = Wanted { first_day: day(-20), last_day: day(10) }
+    terms = current_dates()
     add_scene(day(-15), [1, 2], 5, 80)
     line = order_line(ann, [1], terms)
     helpers.run()
@@ -50,6 +50,28 @@ test "a scene whose correction is refused can be taken off sale" {
     uphold(complain(ann, line, 1, [1]))
     expect listed(bills(ann, day(0), day(0)), "due_cents") == [0]
     expect correct(1, day(-45)).status() == 200 and withdrawn_flags(1) == [true, true]
+  })
+}
+
+test "a line keeps a withdrawn picture, and its date, until it's retaken" {
+  with_server(() => {
+    ann = sign_up("ann")
+    line = order_line(ann, [1, 2], Wanted { ..current_dates(), max_spread_days: 2 })
+    add_scene(day(-15), [1], 5, 80)
+    helpers.run()
+    expect withdraw(1).status() == 200
+    add_scene(day(-12), [2], 5, 80)
+    helpers.run()
+    expect held(line) == "1 -" and charges(ann) == [100]
+
+    gaps = admin().get("/gaps")
+    expect gaps.json_at("items.0.missing") == `["2,0"]`
+      and gaps.json_at("items.0.retake") == `["1,0"]`
+    expect gaps.text_at("items.0.deadline") == day(10)
+
+    add_scene(day(-11), [1], 5, 80)
+    helpers.run()
+    expect deliveries(2) == ["retake from 3", "first from 2"] and charges(ann) == [100, 100]
   })
 }
 
