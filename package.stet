@@ -7,5 +7,5 @@ limits src/main.stet
 
   // One file says which rows a statement can reach. Plain SQL can reach any (stet doc POSTGRES).
   only src/access may use server/tables
-  only src/filling, src/runs may use src/access.for_run
+  only src/filling, src/filling/, src/runs may use src/access.for_run, src/filling/
   nobody may use db.unchecked

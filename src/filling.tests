@@ -100,7 +100,7 @@ fn expect_only_usable_scenes_loaded(fates: [Fate], has_many_others: Bool) {
     (ann, bo) = (sign_up("ann"), sign_up("bo"))
     for i, fate in fates { add_fated_scene(i + 1, fate, ann, bo) }
     if has_many_others {
-      for _ in 0..=few_scenes { add_scene(day(-15), [2]) }
+      for _ in 0..=search.few_scenes { add_scene(day(-15), [2]) }
     }
 
     helpers.run()

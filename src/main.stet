@@ -15,6 +15,7 @@ import ./complaints
 import ./credits
 import ./database
 import ./filling
+import ./filling/search
 import ./gaps
 import ./lines
 import ./notes
@@ -24,10 +25,10 @@ import ./scenes
 import ./tariff
 
 // Searching the archive can take seconds, and a write that takes so long loses every conflict.
-claim before filling.candidates() inside db.snapshot { true }
+claim before search.candidates() inside db.snapshot { true }
 
 // It's searched for one line at a time, so that a search that takes too long fails only that line.
-claim before filling.candidates() inside filling.fill_line { true }
+claim before search.candidates() inside filling.fill_line { true }
 
 fn add_routes(edit router: http.Router<Text>, for_orders: db.Database) {
   from for_orders
