@@ -87,9 +87,9 @@ fn add_fated_scene(id: Int, fate: Fate, ann: scenarios.TestClient, bo: scenarios
 
 // Returns the scenes whose pictures are loaded for the line's first tile.
 fn loaded_scenes(line: Int) -> List<Int>? {
-  archive = begin_run()
+  at_start = begin_run()
   with db.Pool = db.new_pool(), db.Db = test_db.of_scene() {
-    found = try db.snapshot(tx => survey(edit tx, line, archive))
+    found = try db.snapshot(tx => survey(edit tx, line, at_start))
     found.situation.slots[0].pictures.map(picture => picture.scene_id).sorted()
   }
 }

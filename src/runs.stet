@@ -12,6 +12,7 @@ import server/row
 import server/verbs { Verbs }
 import ./access
 import ./filling
+import ./filling/waiting { ScenesAtStart }
 
 pub fn add_routes(edit router: http.Router<Text>) {
   router.change("POST /runs", start_run)
@@ -58,14 +59,29 @@ const line_limits = tasks.Limits { cpu: :total(1m), memory: 2 << 30 }
 
 fn work() { Queue {}.run(:exact, fill_lines, finish, run_options) }
 
+// What there was when a run began. Anything that comes later waits for the next run.
+data Agenda { line_ids: List<Int>, scenes: ScenesAtStart }
+
+// Its lines are those with a tile missing, in the order in which to fill them. Exclusive lines go
+// first, since an ordinary delivery would put a new scene out of their reach.
+fn read_agenda(edit tx: Tx) -> Agenda {
+  all = access.for_run()
+  line_ids = tx.all<Int>("""
+    select id from {all.lines} line
+    where exists (select 1 from {all.slots} slot where slot.line_id = line.id and slot.is_open)
+    order by exclusive_days > 0 desc, id
+    """)
+  Agenda { line_ids, scenes: waiting.scenes_at_start(edit tx) }
+}
+
 // Each line has a transaction of its own. Returns those that failed or were held back, so that
 // one such line doesn't hold up the rest.
 fn fill_lines(_: Text, job: jobs.Job<Queued>) -> List<Int> {
   run_id = job.value.run_id
-  agenda = db.snapshot(tx => filling.agenda(edit tx))
+  agenda = db.snapshot(tx => read_agenda(edit tx))
   var failed = List<Int>()
   for line_id in agenda.line_ids {
-    turn = with_retries(() => filling.fill_line(run_id, line_id, agenda.archive)) catch e {
+    turn = with_retries(() => filling.fill_line(run_id, line_id, agenda.scenes)) catch e {
       // A shutdown or an outage isn't the line's fault. The run will start again.
       if tasks.is_canceled() { fail error.unavailable("the run was interrupted") }
       Log.line("run {run_id} couldn't fill line {line_id}: {e}")

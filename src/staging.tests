@@ -6,7 +6,8 @@ import server/db
 import server/row
 import server/scenarios { wait }
 import server/test_db
-import ./filling { Archive, Turn }
+import ./filling { Turn }
+import ./filling/waiting { ScenesAtStart }
 import ./helpers
 import ./scenes
 
@@ -60,14 +61,14 @@ pub fn run_during(change: concurrent fn()) -> List<Int> {
 
 // These two call a run's own steps, so that a test can choose what comes between lines, and see
 // each try fail. They act as run 1, which has to exist.
-pub fn begin_run() -> Archive {
+pub fn begin_run() -> ScenesAtStart {
   with db.Pool = db.new_pool(), db.Db = test_db.of_scene() {
-    db.snapshot(tx => filling.agenda(edit tx)).archive
+    db.snapshot(tx => waiting.scenes_at_start(edit tx))
   }
 }
 
-pub fn try_line(line: Int, archive: Archive) -> Turn {
-  with db.Pool = db.new_pool(), db.Db = test_db.of_scene() { filling.fill_line(1, line, archive) }
+pub fn try_line(line: Int, at_start: ScenesAtStart) -> Turn {
+  with db.Pool = db.new_pool(), db.Db = test_db.of_scene() { filling.fill_line(1, line, at_start) }
 }
 
 // ## At every moment

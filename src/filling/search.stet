@@ -7,7 +7,7 @@ import ../access
 import ../grid { Tile }
 import ../planner
 import ../rights { Sale }
-import ./loading { Stock, TilePicture }
+import ./loading { Situation, Stock, TilePicture }
 
 // Returns the line's pictures from the scenes that `may_use` allows. Returns none if no scene has a
 // picture of a missing tile that it could be sent.
@@ -26,6 +26,30 @@ pub fn find_stock(edit tx: Tx, line_id: Int, may_use: fn(Int) -> Bool) -> Stock?
   stock
 }
 
+// Whether any of these few scenes has a picture that the line could be sent. It doesn't go through
+// `candidates`, so it's quick enough for a transaction that writes.
+pub fn has_usable_picture(
+  edit tx: Tx,
+  line_id: Int,
+  situation: Situation,
+  scene_ids: [Int],
+) -> Bool {
+  all = access.for_run()
+  barred = find_barred(edit tx, situation.line, all.scenes.where("id = any({scene_ids})"))
+  found = tx.one<Int>("""
+    select picture.scene_id from {all.lines} line, {all.pictures} picture
+    where line.id = {line_id} and picture.scene_id = any({scene_ids.filter(id => not barred.has(id))})
+      and picture.tile = any({situation.slots.map(slot => slot.tile)}) and {picture_suits_line}
+    limit 1
+    """)
+  found is not none
+}
+
+const picture_suits_line: Sql = """
+  not picture.is_withdrawn and picture.taken_on between line.first_day and line.last_day
+    and picture.cloud <= line.max_cloud and picture.sharpness >= line.min_sharpness
+  """
+
 data Candidate is Row { line_id: Int, is_open: Bool, found: TilePicture }
 
 // The pictures that might do for each slot that's open, or that could be retaken.
@@ -36,9 +60,8 @@ pub fn candidates() -> sql.Rows<Candidate> {
       picture.scene_id, picture.taken_on, picture.cloud, picture.sharpness, picture.is_withdrawn
     from {all.lines} line
     join {all.slots} slot on slot.line_id = line.id
-    join {all.pictures} picture on picture.tile = slot.tile and not picture.is_withdrawn
-    where picture.taken_on between line.first_day and line.last_day
-      and picture.cloud <= line.max_cloud and picture.sharpness >= line.min_sharpness
+    join {all.pictures} picture on picture.tile = slot.tile
+    where {picture_suits_line}
       and (slot.is_open or (slot.state = 'delivered' and line.max_spread_days is not null))
     """
 }
@@ -79,11 +102,7 @@ fn fills_a_tile(edit tx: Tx, rows: sql.Rows<Candidate>) -> Bool {
 }
 
 // Like `rights.barred_scenes`, without loading the sales.
-pub fn find_barred(
-  edit tx: Tx,
-  line: planner.Line,
-  scenes: access.All<access.Scenes>,
-) -> List<Int> {
+fn find_barred(edit tx: Tx, line: planner.Line, scenes: access.All<access.Scenes>) -> List<Int> {
   all = access.for_run()
   is_in_the_way: sql.Fragment<Sale> = if line.terms.is_exclusive() {
     "true"

@@ -2,11 +2,11 @@
 import keys
 import random
 import server/scenarios { TestClient }
-import ./helpers {
+import ../helpers {
   Wanted, add_scene, charges, complain, current_dates, day, held, move_scene, order_line,
   past_dates, server_keys, sign_up, uphold, with_server,
 }
-import ./staging { before_first_save, begin_run, run_during, try_line }
+import ../staging { before_first_save, begin_run, run_during, try_line }
 
 with scenarios
 with Keys, keys.KeyChecks = server_keys()
@@ -21,12 +21,12 @@ test "a scene that's corrected after an exclusive line's turn doesn't go to a la
     add_scene(day(-16), [2])
     move_scene(2, -15)  // A correction from before the run doesn't hold a scene back.
 
-    archive = begin_run()
+    at_start = begin_run()
     move_scene(1, -25)
-    expect try_line(exclusive, archive) == :done
+    expect try_line(exclusive, at_start) == :done
     move_scene(1, -15)
     move_scene(2, -15)  // Nor does giving it the date that it has.
-    expect try_line(ordinary, archive) == :done
+    expect try_line(ordinary, at_start) == :done
     expect held(ordinary) == "- 2"
 
     helpers.run()
@@ -45,9 +45,9 @@ test "a line isn't billed for new ground while a corrected scene could replace i
     add_scene(day(-12), [2])
     add_scene(day(first_date), [1])
 
-    archive = begin_run()
+    at_start = begin_run()
     if not is_mid_plan { move_scene(3, -17) }
-    expect before_first_save(() => try_line(line, archive), () => move_scene(3, -17)) == :held_back
+    expect before_first_save(() => try_line(line, at_start), () => move_scene(3, -17)) == :held_back
     expect held(line) == "- -"
 
     helpers.run()
@@ -65,10 +65,10 @@ test "a replacement doesn't wait for a corrected scene that's of other tiles or 
     add_scene(day(-12), [1])
     add_scene(day(-12), [2])
 
-    archive = begin_run()
+    at_start = begin_run()
     move_scene(1, -9)
     move_scene(3, -13)
-    expect try_line(line, archive) == :done
+    expect try_line(line, at_start) == :done
     expect held(line) == "2"
   })
 }
