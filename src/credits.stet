@@ -30,18 +30,18 @@ fn list_credits(user: MaybeStaff<Text>, filter: Filter, paging: owned.Wanted<100
 
 // The database dates it, as it does a delivery note.
 data NewCredit is Row { line_id: Int, tiles: List<Tile>, cents: Int }
-data Owed is Row { customer_id: Int, credit: NewCredit }
+data CustomerCredit is Row { customer_id: Int, credit: NewCredit }
 
 pub fn settle_as_customer(user: MaybeStaff<Text>, edit tx: Tx, line_id: Int) {
   lines = access.own_lines(user).read_only()
-  owed = credit_tiles(edit tx, lines, access.own_slots(user), line_id) else return
-  tx.insert(access.own_credits(user), owed.credit)
+  due = credit_tiles(edit tx, lines, access.own_slots(user), line_id) else return
+  tx.insert(access.own_credits(user), due.credit)
 }
 
 pub fn settle_as_staff(staff: Staff<Text>, edit tx: Tx, line_id: Int) {
   lines = access.lines(staff).read_only()
-  owed = credit_tiles(edit tx, lines, access.slots(staff), line_id) else return
-  tx.insert(access.credits(staff), owed)
+  due = credit_tiles(edit tx, lines, access.slots(staff), line_id) else return
+  tx.insert(access.credits(staff), due)
 }
 
 data ClosedLine is Row { customer_id: Int, tile_cents: Int }
@@ -53,7 +53,7 @@ fn credit_tiles<W: sql.Ownership>(
   lines: sql.Rows<Lines>,
   slots: sql.Writable<Slots, W>,
   line_id: Int,
-) -> Owed? {
+) -> CustomerCredit? {
   line = try tx.one<ClosedLine>("select * from {lines} where id = {line_id} and is_closed")
   tiles = tx.all<Tile>(
     "select tile from {slots} where line_id = {line_id} and state = 'reopened' order by tile"
@@ -64,5 +64,5 @@ fn credit_tiles<W: sql.Ownership>(
     "update {slots} set state = 'credited' where line_id = {line_id} and state = 'reopened'"
   )
   credit = NewCredit { line_id, cents: line.tile_cents * tiles.size, tiles }
-  Owed { customer_id: line.customer_id, credit }
+  CustomerCredit { customer_id: line.customer_id, credit }
 }

@@ -101,20 +101,31 @@ fn show_line(user: MaybeStaff<Text>, edit tx: Tx, id: Int) -> Line {
 
 // Gives up the tiles that have never been delivered. Those that are paid for are still owed.
 fn cancel(user: MaybeStaff<Text>, edit tx: Tx, id: Int) -> Line {
-  _ = error.found(tx.one<Int>("select id from {access.own_lines(user)} where id = {id}"))
-  tx.execute("""
-    update {access.own_slots(user)} set state = 'canceled' where line_id = {id} and state = 'wanted'
-    """)
+  check_own_line(user, edit tx, id)
+  cancel_wanted_tiles(user, edit tx, id)
   show_line(user, edit tx, id)
 }
 
 // Ends the line for good, and credits the tiles that it was still owed.
 fn close(user: MaybeStaff<Text>, edit tx: Tx, id: Int) -> Line {
+  check_own_line(user, edit tx, id)
   tx.execute(
     "update {access.own_lines(user)} set is_closed = true where id = {id} and not is_closed"
   )
   credits.settle_as_customer(user, edit tx, id)
-  cancel(user, edit tx, id)
+  cancel_wanted_tiles(user, edit tx, id)
+  show_line(user, edit tx, id)
+}
+
+// Fails with 404 if it's anyone else's, even for staff, who can read it.
+fn check_own_line(user: MaybeStaff<Text>, edit tx: Tx, id: Int) {
+  _ = error.found(tx.one<Int>("select id from {access.own_lines(user)} where id = {id}"))
+}
+
+fn cancel_wanted_tiles(user: MaybeStaff<Text>, edit tx: Tx, id: Int) {
+  tx.execute("""
+    update {access.own_slots(user)} set state = 'canceled' where line_id = {id} and state = 'wanted'
+    """)
 }
 
 data Relaxable is Row { terms: Terms, is_closed: Bool }

@@ -15,34 +15,15 @@ import ./lines { Line }
 import ./tariff { Tariff }
 import ./terms { Terms }
 
-// Orders are placed at read committed. Everyone's new rows are neighbors in the same indexes, so
-// serializable ones would conflict, and the longest would lose.
 pub fn add_routes(edit router: http.Router<Text>, read_committed: Database) {
   from read_committed
 
-  router.with(http.Options { max_body: 2 << 20 }, large => large.writes(placing, call => {
-    with Db = read_committed { place_once(call) }
-  }))
-
+  router.with(
+    http.Options { max_body: 2 << 20 },
+    large => add_place_route(edit large, read_committed),
+  )
   router.read("GET /orders", list_orders)
   router.query("GET /orders/:id", show_order)
-}
-
-// `router.change` always uses the database that's provided to the whole server, so this route takes
-// its steps by hand.
-data Placing { new: NewOrder }
-type Placed = Created<OrderWithLines>
-
-const placing =
-  http.plan<http.Writes, Text, MaybeStaff<Text>>("POST /orders", [], http.taken_by<Placing>)
-
-fn place_once(call: http.Call<MaybeStaff<Text>>) -> http.Response {
-  verbs.change_once<http.Router<Text>, MaybeStaff<Text>, Placing, Placed, error.Error>(
-    call,
-    repeats.key_sent(call),
-    :optional,
-    (user, tx) => place(user, edit tx, call.inputs<Placing>().new),
-  )
 }
 
 const max_lines = 20
@@ -58,7 +39,7 @@ data NewOrder is Json { reference: Reference, lines: NewLines }
 data Order is Json, Row { id: Id<Orders>, customer_id: Int, reference: Text, placed_at: Moment }
 data OrderWithLines is Json { order: Order, lines: List<Line> }
 
-fn place(user: MaybeStaff<Text>, edit tx: Tx, new: NewOrder) -> Placed {
+fn place(user: MaybeStaff<Text>, edit tx: Tx, new: NewOrder) -> Created<OrderWithLines> {
   claim before check_quota(_, _, _) { Tx.lock(_, _) returned _ }
   claim before check_room(_, _, _) { Tx.lock(_, _) returned _ }
 
@@ -116,13 +97,13 @@ fn add_line(
   line: NewLine,
   prices: Tariff,
 ) {
-  wanted = line.terms
+  terms = line.terms
   line_id = row.required(tx.execute_one<Int>("""
     insert into {access.own_lines(user)}
       (order_id, tile_cents, first_day, last_day, max_cloud, min_sharpness, max_spread_days,
         exclusive_days)
-    values ({order_id}, {prices.price_per_tile(wanted)}, {wanted.first_day}, {wanted.last_day},
-      {wanted.max_cloud}, {wanted.min_sharpness}, {wanted.max_spread_days}, {wanted.exclusive_days})
+    values ({order_id}, {prices.price_per_tile(terms)}, {terms.first_day}, {terms.last_day},
+      {terms.max_cloud}, {terms.min_sharpness}, {terms.max_spread_days}, {terms.exclusive_days})
     returning id
     """))
   _ = tx.insert_all(
@@ -142,4 +123,33 @@ fn show_order(user: MaybeStaff<Text>, edit tx: Tx, id: Int) -> OrderWithLines {
 
 fn with_lines(user: MaybeStaff<Text>, edit tx: Tx, order: Order) -> OrderWithLines {
   OrderWithLines { order, lines: lines.of_order(user, edit tx, order.id) }
+}
+
+// ## The route that calls `place`
+// Orders are placed at read committed. Everyone's new rows are neighbors in the same indexes, so
+// serializable ones would conflict, and the longest would lose. `router.change` always uses the
+// database that's provided to the whole server, so this takes the same steps by hand.
+
+data PlaceInputs { new: NewOrder }
+type PlaceReply = Created<OrderWithLines>
+
+const place_route =
+  http.plan<http.Writes, Text, MaybeStaff<Text>>("POST /orders", [], http.taken_by<PlaceInputs>)
+
+fn add_place_route(edit router: http.Router<Text>, read_committed: Database) {
+  from read_committed
+
+  router.writes(place_route, call => {
+    with Db = read_committed { place_or_repeat(call) }
+  })
+}
+
+// A request that repeats an idempotency key gets the first reply.
+fn place_or_repeat(call: http.Call<MaybeStaff<Text>>) -> http.Response {
+  verbs.change_once<http.Router<Text>, MaybeStaff<Text>, PlaceInputs, PlaceReply, error.Error>(
+    call,
+    repeats.key_sent(call),
+    :optional,
+    (user, tx) => place(user, edit tx, call.inputs<PlaceInputs>().new),
+  )
 }
