@@ -9,6 +9,9 @@ pub type Migrations {}
 // At startup the server runs any of these that it hasn't run before. To change a table, add a step
 // at the end, and never edit one that has run. For a rule that spans rows, such as a total, add a
 // step from server/db_rules (`stet doc SQL-RULES.checked`).
+//
+// Every rule here is in force today, except those marked "Dropped". If you drop another, mark it
+// where it was added, and say what has taken its place.
 pub Migrations is db.Schema {
   steps = [
     // Another app has another id, so neither starts on the other's database. Only change it if you
@@ -125,6 +128,8 @@ pub Migrations is db.Schema {
         create unique index billed_once on delivery (line_id, tile) where kind = 'first'
         """,
     ),
+
+    // Dropped. `delivery_is_of_a_sound_picture` and `line_keeps_limits` have taken its place.
     db_rules.on_insert(
       "delivery_meets_limits",
       "delivery",
@@ -136,11 +141,14 @@ pub Migrations is db.Schema {
             and picture.cloud <= line.max_cloud and picture.sharpness >= line.min_sharpness)
         """,
     ),
+
+    // Dropped. `note_always_adds_up` has taken its place.
     db_rules.on_insert(
       "note_adds_up",
       "note",
       "new.cents = (select sum(cents) from delivery where note_id = new.id)",
     ),
+
     db.step(
       "add_spread",
       """
@@ -150,6 +158,8 @@ pub Migrations is db.Schema {
         create index open_slot on slot (line_id, tile) where is_open
         """,
     ),
+
+    // Dropped. `line_keeps_spread_and_dates` has taken its place.
     db_rules.always(
       "line_keeps_spread",
       "line",
@@ -158,6 +168,7 @@ pub Migrations is db.Schema {
           (select coalesce(max(taken_on) - min(taken_on), 0) from slot where line_id = line.id)
         """,
     ),
+
     db.step(
       "add_exclusive_sales",
       """
@@ -172,6 +183,9 @@ pub Migrations is db.Schema {
         alter table delivery add foreign key (scene_id, note_id) references sale
         """,
     ),
+
+    // A scene isn't sold during another customer's exclusive period, and isn't sold exclusively
+    // once another customer has had it.
     db_rules.on_insert(
       "sale_respects_exclusives",
       "sale",
@@ -201,6 +215,7 @@ pub Migrations is db.Schema {
         alter table picture add is_withdrawn boolean not null default false
         """,
     ),
+
     // `sale_respects_exclusives` reads a note's period, so that has to be what its line paid for.
     db_rules.always(
       "note_has_its_lines_period",
@@ -217,8 +232,7 @@ pub Migrations is db.Schema {
       "create index concurrently if not exists delivery_by_slot on delivery (line_id, tile, note_id)",
     ),
 
-    // A slot holds the picture that was last delivered for it, or is reopened if the line's
-    // complaint about that picture was upheld. So a wanted or canceled one has had no delivery.
+    // Dropped. `line_is_accounted_for` has taken its place.
     db_rules.always(
       "line_holds_what_was_sent",
       "line",
@@ -241,6 +255,7 @@ pub Migrations is db.Schema {
           where complaint.line_id = line.id and status = 'upheld')
         """,
     ),
+
     db_rules.on_update("delivery_is_final", "delivery", "false"),
     db_rules.on_delete("delivery_is_kept", "delivery", "false"),
     db_rules.on_update(
@@ -262,7 +277,7 @@ pub Migrations is db.Schema {
         """,
     ),
 
-    // `note_adds_up` missed a delivery that was added to an earlier note.
+    // A note costs what its deliveries do, even if one is added to it later.
     db_rules.always(
       "note_always_adds_up",
       "note",
@@ -270,8 +285,9 @@ pub Migrations is db.Schema {
     ),
     db_rules.drop("note_adds_up"),
 
-    // These two replace `delivery_meets_limits`. One reads a single scene's rows and the other a
-    // single line's, so orders and new scenes no longer take turns with a run.
+    // A new delivery describes its picture as it is then, and that picture isn't withdrawn. This
+    // reads one scene's rows and the next rule one line's. A single rule over both would have
+    // orders and new scenes take turns with a run.
     db_rules.on_insert(
       "delivery_is_of_a_sound_picture",
       "delivery",
@@ -285,6 +301,8 @@ pub Migrations is db.Schema {
           ) is not true)
         """,
     ),
+
+    // Each delivery, as its note describes it, is within its line's dates, cloud and sharpness.
     db_rules.always(
       "line_keeps_limits",
       "line",
@@ -300,6 +318,8 @@ pub Migrations is db.Schema {
       "index_complaint_by_scene",
       "create index concurrently if not exists complaint_by_scene on complaint (scene_id)",
     ),
+
+    // The pictures of an upheld complaint are withdrawn.
     db_rules.always(
       "upheld_complaint_withdraws",
       "complaint",
@@ -346,9 +366,13 @@ pub Migrations is db.Schema {
         """,
     ).block_rollback(),
 
-    // The first two parts are `line_holds_what_was_sent`, but an upheld complaint may also leave a
-    // tile credited. Third, the credit notes list each credited tile once, and no other. Last, a
-    // closed line waits for nothing, and has paid for just what it holds.
+    // This has four parts, in this order:
+    // 1. A slot holds the picture that was last delivered for it, unless the line's complaint
+    //    about that picture was upheld and it's reopened or credited. So a wanted or canceled
+    //    slot has had no delivery.
+    // 2. No slot holds a picture once the line's complaint about it is upheld.
+    // 3. The line's credit notes list each credited tile once, and no other.
+    // 4. A closed line waits for nothing, and has paid for just what it holds.
     // They share one read of `slot`, since each mention of it in a rule slows every order and run.
     db_rules.always(
       "line_is_accounted_for",
@@ -401,8 +425,8 @@ pub Migrations is db.Schema {
     db_rules.on_update("credit_is_final", "credit", "false"),
     db_rules.on_delete("credit_is_kept", "credit", "false"),
 
-    // `line_keeps_limits` goes by the dates on the notes, which a correction leaves as they were.
-    // This goes by those of the pictures that the line holds, and replaces `line_keeps_spread`.
+    // The pictures that a line holds are within its dates and its spread. This goes by their dates
+    // as corrected, while `line_keeps_limits` goes by the notes, which a correction leaves alone.
     db_rules.always(
       "line_keeps_spread_and_dates",
       "line",
@@ -466,7 +490,7 @@ pub Migrations is db.Schema {
       "create index concurrently if not exists sale_by_note on sale (note_id)",
     ),
 
-    // `upheld_complaint_withdraws` only covers pictures that have had a complaint.
+    // A withdrawn picture stays withdrawn, whether or not it has had a complaint.
     db_rules.on_update(
       "withdrawal_is_final",
       "picture",

@@ -442,9 +442,17 @@ const older_rows: Sql = """
   insert into delivery values (1, 1, '1,0', 1, '2027-02-10', 0, 90, 'first', 100)
   """
 
+// Starts the server on those rows, in a database that has only had the steps before the one whose
+// statement has that text. It goes by the statement because a step's name can't be read.
+fn with_upgrade_from(text: Str, scene: fn()) {
+  steps = Migrations.steps
+  first_new = steps.find_where(step => step.statement().with_placeholders().contains(text))
+    else panic("no step has that text")
+  test_db.run(server.main, steps[..first_new], inserts: [older_rows], scene)
+}
+
 test "a line that was stored before there were credit notes can be relaxed and closed" {
-  older_steps = Migrations.steps[..34]  // up to add_ordered_terms
-  test_db.run(server.main, older_steps, inserts: [older_rows], () => {
+  with_upgrade_from("add ordered_terms", () => {
     stored = admin().get("/lines/1")
     expect stored.json_at("ordered_terms") == stored.json_at("terms")
     relaxed = helpers.relax(admin(), 1, `{"last_day":"2027-03-31"}`)
@@ -458,8 +466,7 @@ test "a line that was stored before there were credit notes can be relaxed and c
 }
 
 test "a scene that was stored before there were corrections can be corrected" {
-  older_steps = Migrations.steps[..45]  // up to line_keeps_spread_and_dates
-  test_db.run(server.main, older_steps, inserts: [older_rows], () => {
+  with_upgrade_from(each("add ordered_terms", "slot_by_scene"), () => {
     expect helpers.correct(1, "2027-02-21").status() == 409
     expect helpers.correct(1, "2027-02-20").status() == 200
     expect admin().get("/lines/1/tiles").text_at("items.0.taken_on") == "2027-02-20"
