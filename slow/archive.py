@@ -29,8 +29,6 @@ def slowest_reply_during(work):
 
 
 def exercise():
-    call("PUT", "/tariff", {"tile_cents": 100, "exclusive_day_cents": 10})
-
     # Each later night covers more than the line holds, but would lose its last tile.
     area = sorted(square(50))
     [line] = order_lines(sign_up("ann"), area, max_spread_days=0)

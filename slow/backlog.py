@@ -8,7 +8,6 @@ from client import add_scene, call, order_lines, run, sign_up, square, with_serv
 
 
 def exercise():
-    call("PUT", "/tariff", {"tile_cents": 100, "exclusive_day_cents": 10})
     ann, bo = sign_up("ann"), sign_up("bo")
     for night in range(365):
         add_scene(square(12), days_ago=night, cloud=1 + night % 20)

@@ -7,11 +7,13 @@ import threading
 from concurrent.futures import ThreadPoolExecutor
 
 sys.path.append(os.path.join(os.path.dirname(__file__), "..", "test"))
-from client import add_scene, call, day, new_order, order_lines, run, sign_up, square, with_server
+from client import (
+    add_scene, call, complain_and_uphold, day, new_order, order_lines, run, sign_up, square,
+    with_server,
+)
 
 
 def exercise():
-    call("PUT", "/tariff", {"tile_cents": 100, "exclusive_day_cents": 10})
     ann, bo = sign_up("ann"), sign_up("bo")
     elsewhere = [f"{x},0" for x in range(2500)]
     [served] = order_lines(bo, elsewhere)
@@ -34,9 +36,8 @@ def exercise():
     def order_and_cancel(_):
         call("POST", f"/lines/{order_lines(bo, ['0,1'])[0]}/cancel", token=bo)
 
-    def complain_and_uphold(n):
-        complaint = {"line_id": served, "scene_id": hazy, "tiles": [elsewhere[n]], "reason": "Haze"}
-        call("POST", f"/complaints/{call('POST', '/complaints', complaint, bo)['id']}/uphold")
+    def lose_a_tile(n):
+        complain_and_uphold(bo, served, hazy, [elsewhere[n]])
 
     def register(_):
         add_scene(square(1))
@@ -53,7 +54,7 @@ def exercise():
             write(n)
 
     with ThreadPoolExecutor() as pool:
-        writes = [order_too_much, order_and_cancel, complain_and_uphold, register, correct]
+        writes = [order_too_much, order_and_cancel, lose_a_tile, register, correct]
         writers = [pool.submit(repeat, write) for write in writes]
         try:
             run(seconds=120)

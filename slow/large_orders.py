@@ -8,7 +8,7 @@ import time
 from concurrent.futures import ThreadPoolExecutor
 
 sys.path.append(os.path.join(os.path.dirname(__file__), "..", "test"))
-from client import call, corner, day, new_order, sign_up, with_server
+from client import call, day, new_order, sign_up, square, with_server
 
 DATES = {"first_day": day(-20), "last_day": day(10)}
 
@@ -27,19 +27,18 @@ def order_each_second(token, done):
 
 
 def exercise():
-    call("PUT", "/tariff", {"tile_cents": 100, "exclusive_day_cents": 10})
-    alone = statistics.median(seconds_to_order(sign_up("ann"), corner(50), 20) for _ in range(3))
+    alone = statistics.median(seconds_to_order(sign_up("ann"), square(50), 20) for _ in range(3))
     customers = [sign_up(f"customer {n}") for n in range(12)]
 
     def one_of_six(_):
-        order = new_order(corner(50), 20, **DATES)
+        order = new_order(square(50), 20, **DATES)
         return call("POST", "/orders", order, customers[-1], status=[201, 409]).get("code", "placed")
 
     done = threading.Event()
     with ThreadPoolExecutor(7) as pool:
         ordering = pool.submit(order_each_second, sign_up("bo"), done)
         try:
-            large = [seconds_to_order(token, corner(50), 20) for token in customers]
+            large = [seconds_to_order(token, square(50), 20) for token in customers]
             outcomes = sorted(pool.map(one_of_six, range(6)))
         finally:
             done.set()

@@ -48,11 +48,22 @@ def is_up():
         return False
 
 
+def start_run():
+    return call("POST", "/runs")["id"]
+
+
+def is_finished(run_id):
+    return "finished_at" in call("GET", f"/runs/{run_id}")
+
+
+def await_run(run_id, seconds):
+    wait_until(lambda: is_finished(run_id), seconds)
+    assert call("GET", f"/runs/{run_id}")["failed_lines"] == []
+
+
 def run(seconds=900):
     start = time.monotonic()
-    path = f"/runs/{call('POST', '/runs')['id']}"
-    wait_until(lambda: "finished_at" in call("GET", path), seconds)
-    assert call("GET", path)["failed_lines"] == []
+    await_run(start_run(), seconds)
     print(f"{time.monotonic() - start:6.2f} s  a run", flush=True)
 
 
@@ -61,11 +72,8 @@ def day(offset):
 
 
 def square(side):
+    """Its tiles have the longest names, which make the largest requests. Short ones lie outside it."""
     return [f"{999_999_999 - x},{999_999_999 - y}" for x in range(side) for y in range(side)]
-
-
-def corner(side):
-    return [f"{x},{y}" for x in range(side) for y in range(side)]
 
 
 def sign_up(name):
@@ -79,9 +87,9 @@ def add_scene(tiles, days_ago=0, cloud=0):
     return call("POST", "/scenes", scene)["id"]
 
 
-def new_order(tiles, count=1, **terms):
+def new_order(tiles, count=1, reference=None, **terms):
     terms = {"first_day": day(-4000), "last_day": day(30), "max_cloud": 20, "min_sharpness": 50, **terms}
-    return {"reference": str(uuid.uuid4()), "lines": [{"tiles": tiles, "terms": terms}] * count}
+    return {"reference": reference or str(uuid.uuid4()), "lines": [{"tiles": tiles, "terms": terms}] * count}
 
 
 def order_lines(token, tiles, count=1, **terms):
@@ -89,12 +97,32 @@ def order_lines(token, tiles, count=1, **terms):
     return [line["id"] for line in call("POST", "/orders", order, token)["lines"]]
 
 
-def with_server(exercise):
+def complain_and_uphold(token, line, scene, tiles, reason="Haze", send=call):
+    complaint = {"line_id": line, "scene_id": scene, "tiles": tiles, "reason": reason}
+    complaint_id = send("POST", "/complaints", complaint, token)["id"]
+    send("POST", f"/complaints/{complaint_id}/uphold")
+
+
+def notes(token):
+    return call("GET", "/notes", token=token)["items"]
+
+
+def slots(line):
+    return call("GET", f"/lines/{line}/tiles")["items"]
+
+
+def bill(token, send=call):
+    """It takes in tomorrow too, in case the script passes midnight."""
+    return send("GET", f"/bills?first_day={day(0)}&last_day={day(1)}", None, token)["items"][0]
+
+
+def with_server(exercise, tile_cents=100, exclusive_day_cents=10):
     with open("server.log", "w") as log:
         server = subprocess.Popen(
             [os.environ["PROGRAM"]], env={**os.environ, "ADMIN_TOKEN": ADMIN}, stderr=log)
     try:
         wait_until(is_up, 60)
+        call("PUT", "/tariff", {"tile_cents": tile_cents, "exclusive_day_cents": exclusive_day_cents})
         exercise()
     except BaseException:
         print(open("server.log").read()[-4000:])

@@ -3,17 +3,14 @@
 import time
 from concurrent.futures import ThreadPoolExecutor
 
-from client import add_scene, call, order_lines, run, sign_up, timed, with_server
-
-
-def complain(token, line, scene, tiles):
-    complaint = {"line_id": line, "scene_id": scene, "tiles": tiles, "reason": "Haze"}
-    return call("POST", "/complaints", complaint, token)["id"]
+from client import (
+    add_scene, call, complain_and_uphold, order_lines, run, sign_up, timed, with_server,
+)
 
 
 def credit_notes(line):
-    notes = call("GET", f"/credits?line_id={line}")["items"]
-    return [(sorted(note["tiles"]), note["cents"]) for note in notes]
+    credits = call("GET", f"/credits?line_id={line}")["items"]
+    return [(sorted(note["tiles"]), note["cents"]) for note in credits]
 
 
 def race(row, delay):
@@ -21,7 +18,7 @@ def race(row, delay):
     [line] = order_lines(ann, area)
     hazy = add_scene(area, days_ago=15)
     run()
-    call("POST", f"/complaints/{complain(ann, line, hazy, area)}/uphold")
+    complain_and_uphold(ann, line, hazy, area)
     timed("POST", f"/lines/{line}/relax", {"max_cloud": 30}, ann)
     cloudy = add_scene(area, days_ago=12, cloud=30)
 
@@ -35,13 +32,12 @@ def race(row, delay):
     assert shown["status"] == "closed" and replies == [shown] * 3
     if shown["tiles"]["delivered"] == 2500:
         assert credit_notes(line) == []
-        timed("POST", f"/complaints/{complain(ann, line, cloudy, area)}/uphold")
+        complain_and_uphold(ann, line, cloudy, area, send=timed)
     assert call("GET", f"/lines/{line}")["tiles"]["credited"] == 2500
     assert credit_notes(line) == [(area, 250_000)]
 
 
 def exercise():
-    call("PUT", "/tariff", {"tile_cents": 100, "exclusive_day_cents": 10})
     for row, delay in enumerate([0, 0.05, 0.3]):
         race(row, delay)
 

@@ -6,7 +6,9 @@ Last, it's withdrawn while a run is sending it.
 import time
 from concurrent.futures import ThreadPoolExecutor
 
-from client import add_scene, call, day, order_lines, run, sign_up, square, timed, with_server
+from client import (
+    add_scene, bill, call, day, notes, order_lines, run, sign_up, slots, square, timed, with_server,
+)
 
 AREA = square(100)
 PAST = {"first_day": day(-20), "last_day": day(-10)}
@@ -17,15 +19,7 @@ def correct(scene, days_ago):
 
 
 def shown_dates(lines):
-    return [slot["taken_on"] for line in lines for slot in call("GET", f"/lines/{line}/tiles")["items"]]
-
-
-def notes(token):
-    return [note["id"] for note in call("GET", "/notes", token=token)["items"]]
-
-
-def due_cents(token):
-    return call("GET", f"/bills?first_day={day(0)}&last_day={day(1)}", token=token)["items"][0]["due_cents"]
+    return [slot["taken_on"] for line in lines for slot in slots(line)]
 
 
 def after_a_run(scene):
@@ -35,7 +29,7 @@ def after_a_run(scene):
     correct(scene, 16)
     assert shown_dates(lines) == [day(-16)] * 10_000
     assert [call("GET", f"/lines/{line}")["status"] for line in lines] == ["complete"] * 4
-    assert due_cents(ann) == 1_000_000
+    assert bill(ann)["due_cents"] == 1_000_000
 
 
 def during_a_run(scene, days_ago, delay):
@@ -54,9 +48,9 @@ def during_a_run(scene, days_ago, delay):
     assert notes(bo) == earlier
     run()
     for note in notes(bo)[len(earlier):]:
-        deliveries = call("GET", f"/notes/{note}")["deliveries"]
+        deliveries = call("GET", f"/notes/{note['id']}")["deliveries"]
         assert {sent["picture"]["taken_on"] for sent in deliveries} == {day(-days_ago)}
-    assert shown_dates(lines) == [day(-days_ago)] * 10_000 and due_cents(bo) == 1_000_000
+    assert shown_dates(lines) == [day(-days_ago)] * 10_000 and bill(bo)["due_cents"] == 1_000_000
 
 
 def withdrawn_during_a_run(scene):
@@ -73,12 +67,11 @@ def withdrawn_during_a_run(scene):
 
     print(f"{earlier} of 20 lines were filled first", flush=True)
     for line in lines[earlier:]:
-        assert {slot["scene_id"] for slot in call("GET", f"/lines/{line}/tiles")["items"]} == {spare}
-    assert due_cents(cy) == 1_000_000
+        assert {slot["scene_id"] for slot in slots(line)} == {spare}
+    assert bill(cy)["due_cents"] == 1_000_000
 
 
 def exercise():
-    call("PUT", "/tariff", {"tile_cents": 100, "exclusive_day_cents": 10})
     scene = add_scene(AREA, days_ago=15)
     after_a_run(scene)
     for days_ago, delay in [(17, 0), (18, 0.03), (19, 0.06)]:

@@ -6,9 +6,14 @@ NIGHTS sets how many scenes there are to choose from.
 import os
 import random
 
-from client import call, day, run, sign_up, square, timed, with_server
+from client import (
+    bill, call, complain_and_uphold, day, new_order, order_lines, run, sign_up, square, timed,
+    with_server,
+)
 
 NIGHTS = int(os.environ.get("NIGHTS", "3"))
+HIGHEST_PRICE = 100_000_000
+LONGEST_REASON = "\U0001F32B" * 2000
 
 
 def scene(name, taken_on, clouds):
@@ -17,15 +22,12 @@ def scene(name, taken_on, clouds):
 
 
 def exercise():
-    call("PUT", "/tariff", {"tile_cents": 100_000_000, "exclusive_day_cents": 100_000_000})
     ann = sign_up("ann")
 
     area = square(50)
-    terms = {"first_day": day(-NIGHTS), "last_day": day(30), "max_cloud": 20, "min_sharpness": 50,
-             "max_spread_days": 3, "exclusive_days": 3650}
-    too_large = {"reference": "a", "lines": [{"tiles": area + ["0,0"], "terms": terms}]}
-    call("POST", "/orders", too_large, ann, status=[400])
-    timed("POST", "/orders", {"reference": "a", "lines": [{"tiles": area, "terms": terms}] * 20}, ann)
+    terms = {"first_day": day(-NIGHTS), "max_spread_days": 3, "exclusive_days": 3650}
+    call("POST", "/orders", new_order(area + ["0,0"], reference="a", **terms), ann, status=[400])
+    timed("POST", "/orders", new_order(area, 20, reference="a", **terms), ann)
 
     for night in range(1, NIGHTS + 1):
         call("POST", "/scenes", scene(f"night {night}", day(-night), [10, 100]))
@@ -36,27 +38,22 @@ def exercise():
     assert sorted(gaps[0]["missing"] + [sent["tile"] for sent in deliveries]) == sorted(area)
 
     clear = timed("POST", "/scenes", scene("clear", day(0), [0]))["id"]
-    order = call("POST", "/orders", {"reference": "b", "lines": [{"tiles": area, "terms": terms}]}, ann)
+    [line] = order_lines(ann, area, **terms)
     run()
-    line = order["lines"][0]["id"]
-    complaint = {"line_id": line, "scene_id": clear, "tiles": area, "reason": "\U0001F32B" * 2000}
-    timed("POST", f"/complaints/{timed('POST', '/complaints', complaint, ann)['id']}/uphold")
+    complain_and_uphold(ann, line, clear, area, LONGEST_REASON, send=timed)
     clear_again = call("POST", "/scenes", scene("clear again", day(0), [0]))["id"]
     run()
 
     for path in ["/orders/1", f"/lines/{line}/tiles", "/complaints", f"/scenes/{clear}/pictures"]:
         timed("GET", path)
     assert timed("GET", "/gaps")["items"] == []
-    bill = timed("GET", f"/bills?first_day={day(0)}&last_day={day(1)}", None, ann)["items"][0]
-    assert bill["cents"] == 21 * 2500 * 3651 * 100_000_000
+    assert bill(ann, send=timed)["cents"] == 21 * 2500 * 3651 * HIGHEST_PRICE
 
     timed("POST", f"/lines/{line}/close", None, ann)
-    complaint["scene_id"] = clear_again
-    timed("POST", f"/complaints/{call('POST', '/complaints', complaint, ann)['id']}/uphold")
-    assert timed("GET", "/credits")["items"][0]["cents"] == 2500 * 3651 * 100_000_000
-    bill = call("GET", f"/bills?first_day={day(0)}&last_day={day(1)}", None, ann)["items"][0]
-    assert bill["due_cents"] == 20 * 2500 * 3651 * 100_000_000
+    complain_and_uphold(ann, line, clear_again, area, LONGEST_REASON, send=timed)
+    assert timed("GET", "/credits")["items"][0]["cents"] == 2500 * 3651 * HIGHEST_PRICE
+    assert bill(ann)["due_cents"] == 20 * 2500 * 3651 * HIGHEST_PRICE
 
 
 random.seed(1)
-with_server(exercise)
+with_server(exercise, tile_cents=HIGHEST_PRICE, exclusive_day_cents=HIGHEST_PRICE)
