@@ -4,13 +4,27 @@ import itertools
 import os
 import sys
 import threading
+import time
 from concurrent.futures import ThreadPoolExecutor
 
 sys.path.append(os.path.join(os.path.dirname(__file__), "..", "test"))
 from client import (
-    add_scene, call, complain_and_uphold, day, new_order, order_lines, run, sign_up, square,
-    with_server,
+    add_scene, await_run, call, complain_and_uphold, day, is_finished, new_order, order_lines, run,
+    sign_up, square, start_run, with_server,
 )
+
+
+def keep_correcting(scene, run_id, until):
+    """A run gives way to corrections, so it's only promised to finish once they stop."""
+    corrected = 0
+    while time.monotonic() < until and not is_finished(run_id):
+        time.sleep(0.2)
+        correction = {"taken_on": day(-1 - corrected)}
+        reply = call("POST", f"/scenes/{scene}/correct", correction, status=[200, 503])
+        if "taken_on" in reply:  # After a 503, the same one is sent again.
+            corrected += 1
+    print(f"{corrected} corrections were made", flush=True)
+    assert corrected > 0
 
 
 def exercise():
@@ -42,9 +56,6 @@ def exercise():
     def register(_):
         add_scene(square(1))
 
-    def correct(n):
-        call("POST", f"/scenes/{hazy}/correct", {"taken_on": day(-1 - n)})
-
     done = threading.Event()
 
     def repeat(write):
@@ -54,10 +65,13 @@ def exercise():
             write(n)
 
     with ThreadPoolExecutor() as pool:
-        writes = [order_too_much, order_and_cancel, lose_a_tile, register, correct]
+        writes = [order_too_much, order_and_cancel, lose_a_tile, register]
         writers = [pool.submit(repeat, write) for write in writes]
         try:
-            run(seconds=120)
+            start, run_id = time.monotonic(), start_run()
+            keep_correcting(hazy, run_id, until=start + 60)
+            await_run(run_id, seconds=120)
+            print(f"{time.monotonic() - start:6.2f} s  a run among other writers", flush=True)
         finally:
             done.set()
     for writer in writers:
