@@ -1,5 +1,6 @@
-// Has something change while a run is under way. Use `run_during` if a test needs the change at one
-// exact point, and `race_run` if its rule has to hold whenever the change comes.
+// Has something change while a run is under way. If a test needs the change at one exact point, use
+// `before_first_save`, which `run_during` does for a whole run. If its rule has to hold whenever
+// the change comes, use `race_run`.
 import error
 import tasks
 import server/db

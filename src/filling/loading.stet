@@ -50,7 +50,8 @@ pub fn Situation.plan(self) -> List<Delivery> {
   planner.plan(@line, @slots, @sales, @now).filter_map(delivery => delivery)
 }
 
-// The tiles that are waiting for a replacement, and the terms that those have to meet.
+// The tiles that are waiting for a replacement, and the terms that those have to meet. It's
+// compared whole, to see if either has changed.
 pub data AwaitedReplacements { tiles: List<Tile>, terms: Terms }
 
 pub fn Situation.awaited(self) -> AwaitedReplacements? {
